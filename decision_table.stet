@@ -1,0 +1,82 @@
+// A decision table: each row gives the outcome for one combination of the inputs' values.
+
+// A column's values are in the order in which they were first mentioned.
+pub data Column { name: Text, values: Set<Text> = Set() }
+
+// `rows` maps the values of the inputs to their outcome. A case that isn't there is unspecified.
+pub type Table {
+  pub readonly inputs: List<Column>,
+  pub readonly output: Column,
+  pub readonly rows: Map<List<Text>, Text>,
+}
+
+pub type TableError =
+  | repeated_column(Text)
+  | wrong_value_count(expected: Int, found: Int)
+  | conflict(values: List<Text>, first: Text, second: Text)
+
+TableError is Shown {
+  fn text(self) -> Text {
+    match self {
+      :repeated_column(name) => "there is already a column called \"{name}\""
+      :wrong_value_count(expected, found) =>
+        "expected {expected.with_noun("value", "values")}, but got {found}"
+      :conflict(values, first, second) =>
+        "the case ({values.join(", ")}) has two outcomes, \"{first}\" and \"{second}\""
+    }
+  }
+}
+
+// Makes a table with these column names, in which every case is still unspecified.
+pub fn Table.new(inputs: [Text], output: Str) -> Table fails TableError {
+  claim if succeeds { result.rows.is_empty() and result.inputs.size == inputs.size }
+
+  // Chained tables are linked by their columns' names, so a name has to mean one column.
+  var names = Set<Text>()
+  names.add(output)
+  for name in inputs {
+    if not names.add(name) { fail :repeated_column(name) }
+  }
+
+  Table {
+    inputs: inputs.map(name => Column { name }),
+    output: Column { name: output },
+    rows: Map(),
+  }
+}
+
+// Specifies the outcome of the case with these values, one for each input. Repeating a row is
+// harmless, and contradicting one fails.
+pub fn Table.add(edit self, values: [Text], outcome: Str) fails TableError {
+  claim fails
+    == (values.size != old @inputs.size
+      or ((old @rows).get(values) is some(first) and first != outcome))
+  claim if succeeds { @rows.get(values) == outcome } else { identical(self, old self) }
+  claim every other: List<Text> {
+    other == values or @rows.get(other) == (old @rows).get(other)
+  }
+
+  if @rows.get(values) is some(first) and first != outcome {
+    fail :conflict(values, first, outcome)
+  }
+
+  @mention(values)
+  @output.values.add(outcome)
+  @rows[values] = outcome
+}
+
+// Makes a case's values known to the table, without saying anything about its outcome. This is
+// only needed for a value that no specified case has.
+pub fn Table.mention(edit self, values: [Text]) fails TableError {
+  claim identical(@rows, old @rows)
+
+  @check_count(values)
+  for at, value in values { @inputs[at].values.add(value) }
+}
+
+// The size of the table as it's written down, without its header.
+pub fn Table.cells(self) -> Int { @rows.size * (@inputs.size + 1) }
+
+fn Table.check_count(self, values: [Text]) fails TableError {
+  if values.size != @inputs.size { fail :wrong_value_count(@inputs.size, values.size) }
+}

@@ -13,6 +13,7 @@ pub type Table {
 pub type TableError =
   | repeated_column(Text)
   | wrong_value_count(expected: Int, found: Int)
+  | unknown_value(column: Text, value: Text)
   | conflict(values: List<Text>, first: Text, second: Text)
 
 TableError is Shown {
@@ -21,6 +22,7 @@ TableError is Shown {
       :repeated_column(name) => "there is already a column called \"{name}\""
       :wrong_value_count(expected, found) =>
         "expected {expected.with_noun("value", "values")}, but got {found}"
+      :unknown_value(column, value) => "the column \"{column}\" has no value \"{value}\""
       :conflict(values, first, second) =>
         "the case ({values.join(", ")}) has two outcomes, \"{first}\" and \"{second}\""
     }
@@ -76,6 +78,14 @@ pub fn Table.mention(edit self, values: [Text]) fails TableError {
 
 // The size of the table as it's written down, without its header.
 pub fn Table.cells(self) -> Int { @rows.size * (@inputs.size + 1) }
+
+// Fails unless there is one value for each input, and the table has heard of each.
+internal fn Table.check_case(self, values: [Text]) fails TableError {
+  @check_count(values)
+  for at, column in @inputs {
+    if not column.values.has(values[at]) { fail :unknown_value(column.name, values[at]) }
+  }
+}
 
 fn Table.check_count(self, values: [Text]) fails TableError {
   if values.size != @inputs.size { fail :wrong_value_count(@inputs.size, values.size) }

@@ -3,8 +3,11 @@
 
 pub module
 
+import ./chain
 import ./decision_table
 
 pub type Table = decision_table.Table
 pub type Column = decision_table.Column
 pub type TableError = decision_table.TableError
+pub type Chain = chain.Chain
+pub type Answer = chain.Answer

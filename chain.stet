@@ -1,0 +1,81 @@
+// Linked tables that stand in for one original table.
+
+import ./decision_table { Table, TableError }
+
+// Each of `tables` reads inputs of the original, or the outputs of earlier tables, by name. The
+// last one gives the outcome, and each of the others defines a category.
+//
+// The tables alone can't tell a specified case from an inferred one, so the original is kept too.
+pub type Chain { pub readonly original: Table, pub readonly tables: List<Table> }
+  // The tables give each specified case its outcome.
+  claim reproduces(@tables, @original)
+  // They never have more cells than the original, and have fewer if it was split at all.
+  claim @tables.sum(link => cell_count(link)) <= cell_count(@original)
+  claim @tables.size == 1 or @tables.sum(link => cell_count(link)) < cell_count(@original)
+
+pub type Answer =
+  | specified(Text)  // The original has this case, with this outcome.
+  | inferred(Text)   // The original doesn't have this case, so the outcome is only a guess.
+  | unanswered       // Neither the original nor the chained tables have this case.
+
+// Returns none if the tables break a rule of Chain. Every chain is made here, so the code that
+// proposes the tables doesn't have to be trusted.
+internal fn Chain.checked(take original: Table, take tables: List<Table>) -> Chain? {
+  claim if result is some(chain) {
+    identical(chain.original, old original) and identical(chain.tables, old tables)
+  }
+
+  cells = tables.sum(link => link.cells())
+  if cells > original.cells() or (cells == original.cells() and tables.size != 1) { return none }
+  if not reproduces(tables, original) { return none }
+  Chain { original, tables }
+}
+
+// Answers a case, given a value for each input of the original, in the original's order. A value
+// that the original never mentions is refused, since it's probably a typing mistake.
+pub fn Chain.answer(self, values: [Text]) -> Answer fails TableError {
+  claim if @original.rows.get(values) is some(outcome) {
+    succeeds and result == :specified(outcome)
+  }
+
+  claim if succeeds and not @original.rows.has(values) {
+    match follow(@tables, @original, values) {
+      some(outcome) => result == :inferred(outcome)
+      none => result == :unanswered
+    }
+  }
+
+  is_specified = @original.rows.has(values)
+  if not is_specified { @original.check_case(values) }
+  outcome = follow(@tables, @original, values) else return :unanswered
+  if is_specified { :specified(outcome) } else { :inferred(outcome) }
+}
+
+// The cells of all the chained tables together.
+pub fn Chain.cells(self) -> Int {
+  claim result == @tables.sum(link => cell_count(link))
+
+  @tables.sum(link => link.cells())
+}
+
+spec fn cell_count(link: Table) -> Int { link.rows.size * link.inputs.size + link.rows.size }
+
+fn reproduces(tables: [Table], original: Table) -> Bool {
+  every values, outcome in original.rows { follow(tables, original, values) == outcome }
+}
+
+// Looks a case up in each table in turn, as a reader would. It's none if a table has no row for it.
+fn follow(tables: [Table], original: Table, values: [Text]) -> Text? {
+  var known = Map<Str, Str>(), outcome: Str? = none
+  for at, column in original.inputs { known[column.name] = try values.get(at) }
+
+  for link in tables {
+    var key = List<Text>()
+    for column in link.inputs { key.push(try known.get(column.name)) }
+    found = try link.rows.get(key)
+    known[link.output.name] = found
+    outcome = found
+  }
+
+  outcome
+}

@@ -1,0 +1,38 @@
+// Tables that several files of tests use.
+
+import ./decision_table { Table }
+
+// Makes a table from lines of words. The first line is the header, and the last word on a line is
+// the output.
+pub fn table_of(lines: [Text]) -> Table {
+  header = words_of(lines[0])
+  last = header.size - 1
+  var made = Table(header[..last], header[last])
+  for line in lines[1..] {
+    words = words_of(line)
+    made.add(words[..last], words[last])
+  }
+
+  made
+}
+
+pub fn words_of(line: Str) -> List<Text> {
+  var words = List<Text>()
+  for word in line.words() { words.push(word) }
+  words
+}
+
+// Every way to pick one value from each list.
+pub fn every_case(choices: [List<Text>]) -> List<List<Text>> {
+  var cases: List<List<Text>> = [[]]
+  for values in choices {
+    var longer = List<List<Text>>()
+    for start in cases {
+      for value in values { longer.push(start + [value]) }
+    }
+
+    cases = longer
+  }
+
+  cases
+}

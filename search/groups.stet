@@ -1,0 +1,73 @@
+// Tries each small group of a table's fields, and works out what splitting it off would save.
+
+import ./merge { Merge, merge }
+import ./node { Node, joint_values, table_cells }
+import ./partition { Partition }
+
+// `members` are positions among the table's fields, in order.
+pub data Group { members: List<Int>, category_count: Int, saving: Int }
+
+// Returns the groups of up to `max_size` fields that save cells, with the largest saving first.
+// Ties go to the group with fewer categories, and then to the leftmost.
+pub fn ranked_groups(node: Node, max_size: Int) -> List<Group> {
+  whole = Partition.joint([], node.row_count())
+  var tails: List<Partition> = [whole]
+  for field in reverse node.fields { tails.push(tails[tails.size - 1].refined_by(field.values)) }
+  tails.reverse()
+
+  var groups = List<Group>()
+  Survey { node, max_size, tails }.extend([], whole, whole, edit groups)
+  groups.sorted_by(group => (-group.saving, group.category_count))
+}
+
+// Works a group's merge out again, since keeping one for every group would take too much memory.
+pub fn merge_group(node: Node, members: [Int]) -> Merge {
+  others = List.filled_by(node.fields.size, at => at).filter(at => not members.has(at))
+  merge(
+    joint_values(members.map(at => node.fields[at]), node.row_count()),
+    joint_values(others.map(at => node.fields[at]), node.row_count()),
+    node.outcomes,
+  )
+}
+
+// `tails[at]` is the joint value of the fields from `at` on. With those, a group's contexts take
+// one pass over the rows, however wide the table is.
+type Survey { node: read Node, max_size: Int, tails: List<Partition> }
+
+// Adds the groups that begin with `members`. `inside` is the joint value of those fields, and
+// `skipped` is that of the other fields to the left of the last one.
+fn Survey.extend(
+  self,
+  members: [Int],
+  inside: Partition,
+  take skipped: Partition,
+  edit groups: List<Group>,
+) {
+  first = if members.last() is some(last) { last + 1 } else { 0 }
+  for next in first..@node.fields.size {
+    values = @node.fields[next].values
+    larger = members + [next]
+    combinations = inside.refined_by(values)
+    merged = merge(combinations, skipped.refined_by(@tails[next + 1]), @node.outcomes)
+    saved = saving(@node, larger.size, combinations.count, merged)
+    if saved > 0 {
+      groups.push(Group { members: larger, category_count: merged.categories.count, saving: saved })
+    }
+
+    if larger.size < @max_size { @extend(larger, combinations, skipped, edit groups) }
+    skipped = skipped.refined_by(values)
+  }
+}
+
+fn saving(node: Node, size: Int, combination_count: Int, merged: Merge) -> Int {
+  others = node.fields.size - size
+  before = table_cells(node.row_count(), node.fields.size)
+
+  // A group with just one category doesn't matter at all, so it needs no table and no column.
+  if merged.categories.count == 1 { return before - table_cells(merged.rows_left, others) }
+
+  // Giving each combination a name of its own can make a table narrower, but it explains nothing.
+  if merged.categories.count == combination_count { return 0 }
+
+  before - table_cells(merged.rows_left, others + 1) - table_cells(combination_count, size)
+}

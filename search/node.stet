@@ -1,0 +1,40 @@
+// The search's form of a chain: a tree of numbered tables, whose root gives the outcome.
+
+import ./partition { Partition }
+
+// One table. No two of its rows have the same value in every field.
+pub data Node { fields: List<Field>, outcomes: Partition }
+
+pub data Field { source: Source, values: Partition }
+
+pub type Source =
+  | input(Int)              // The original's input at this position.
+  | category(Frozen<Node>)  // The outcome of another table, whose ids the field shares.
+
+// Drops repeated rows. Rows that agree in every field have to have the same outcome.
+pub fn Node.new(fields: [Field], outcomes: Partition) -> Node {
+  rows = joint_values(fields, outcomes.ids.size).first_rows()
+  Node {
+    fields: fields.map(field => Field { source: field.source, values: field.values.select(rows) }),
+    outcomes: outcomes.select(rows),
+  }
+}
+
+pub fn Node.row_count(self) -> Int { @outcomes.ids.size }
+
+// The cells of this table and of all those that feed it.
+pub fn Node.total_cells(self) -> Int {
+  var cells = table_cells(@row_count(), @fields.size)
+  for field in @fields {
+    if field.source is :category(child) { cells += child.total_cells() }
+  }
+
+  cells
+}
+
+pub fn table_cells(row_count: Int, input_count: Int) -> Int { row_count * (input_count + 1) }
+
+// Tells rows apart wherever any of the fields does.
+pub fn joint_values(fields: [Field], row_count: Int) -> Partition {
+  Partition.joint(fields.map(field => field.values), row_count)
+}

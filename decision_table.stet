@@ -79,6 +79,10 @@ pub fn Table.mention(edit self, values: [Text]) fails TableError {
 // The size of the table as it's written down, without its header.
 pub fn Table.cells(self) -> Int { @rows.size * (@inputs.size + 1) }
 
+pub fn Table.has_column(self, name: Str) -> Bool {
+  @output.name == name or @inputs.any(column => column.name == name)
+}
+
 // Fails unless there is one value for each input, and the table has heard of each.
 internal fn Table.check_case(self, values: [Text]) fails TableError {
   @check_count(values)

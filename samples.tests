@@ -36,3 +36,22 @@ pub fn every_case(choices: [List<Text>]) -> List<List<Text>> {
 
   cases
 }
+
+// Has every case of these inputs, each of which is 0, 1 or 2, unless `rule` returns none for it.
+pub fn table_by(names: [Text], rule: fn([Int]) -> Int?) -> Table {
+  var made = Table(names, "outcome")
+  for values in every_case(List.filled(names.size, words_of("0 1 2"))) {
+    if rule(values.map(value => Int(value[0]) - '0')) is some(outcome) {
+      made.add(values, "{outcome}")
+    } else {
+      made.mention(values)
+    }
+  }
+
+  made
+}
+
+// Describes a table's header, as in "a, b -> outcome".
+pub fn heading(link: Table) -> Text {
+  "{link.inputs.map(column => column.name).join(", ")} -> {link.output.name}"
+}

@@ -5,9 +5,24 @@ pub module
 
 import ./chain
 import ./decision_table
+import ./search/numbering
+import ./search/search
 
 pub type Table = decision_table.Table
 pub type Column = decision_table.Column
 pub type TableError = decision_table.TableError
 pub type Chain = chain.Chain
 pub type Answer = chain.Answer
+
+pub type GroupSize = Int where it >= 1
+
+// Splits a table into a chain of smaller ones, trying every group of up to `max_group_size`
+// columns. A group can include categories, so a category may stand for more inputs than that. If no
+// split saves any cells, the chain has one table, with the original's rows.
+pub fn split(original: Table, max_group_size: GroupSize = 3) -> Chain {
+  claim identical(result.original, original)
+
+  root = search.split_greedily(numbering.to_node(original), max_group_size)
+  Chain.checked(original, numbering.to_tables(root, original))
+    else panic("the search keeps every outcome, and only makes splits that save cells")
+}

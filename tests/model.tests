@@ -1,0 +1,102 @@
+// Checks `split` on generated tables against a plain reading of the tables that it returns.
+
+import ../samples { every_case }
+import ../tablesplit { Chain, Table, split }
+
+type Trit = Int where 0 <= it <= 2
+
+// The outcome of five inputs, through two hidden categories. `changes` then removes cases or gives
+// them other outcomes, and `keep_every` thins out the rest.
+data Recipe {
+  left: [Trit; 9],
+  right: [Trit; 6],
+  top: [Trit; 18],
+  changes: List<(u8, Trit?)>,
+  keep_every: Trit,
+}
+
+fn cases() -> List<List<Text>> {
+  every_case([["0", "1", "2"], ["0", "1"], ["0", "1", "2"], ["0", "1", "2"], ["0", "1"]])
+}
+
+fn specified_cases(recipe: Recipe) -> Map<List<Text>, Text> {
+  changes = Map.of(recipe.changes, ((at, outcome)) => (Int(at), outcome))
+  var specified = Map<List<Text>, Text>()
+  for at, values in cases() {
+    x = values.map(value => Int(value[0]) - '0')
+    left = recipe.left[x[0] * 3 + x[3]]
+    right = recipe.right[x[1] * 3 + x[2]]
+    if changes.get(at) is some(change) {
+      if change is some(outcome) { specified[values] = "{outcome}" }
+    } else if at * 37 % 109 % (recipe.keep_every + 1) == 0 {
+      specified[values] = "{recipe.top[left * 6 + right * 2 + x[4]]}"
+    }
+  }
+
+  specified
+}
+
+fn table_from(specified: Map<List<Text>, Text>) -> Table {
+  var original = Table(["a", "b", "c", "d", "e"], "outcome")
+  for values in cases() { original.mention(values) }
+  for values, outcome in specified { original.add(values, outcome) }
+  original
+}
+
+// Works a column's value out from the top down, by searching for the table and row that give it.
+fn read_off(chain: Chain, name: Str, values: [Text]) -> Text? {
+  if chain.original.inputs.find_where(column => column.name == name) is some(at) {
+    return values[at]
+  }
+
+  link = try chain.tables.first_where(link => link.output.name == name)
+  var wanted = List<Text>()
+  for column in link.inputs { wanted.push(try read_off(chain, column.name, values)) }
+  for row, outcome in link.rows {
+    if row == wanted { return outcome }
+  }
+
+  none
+}
+
+fn count_cells(tables: [Table]) -> Int {
+  var cells = 0
+  for link in tables {
+    for row, _ in link.rows { cells += row.size + 1 }
+  }
+
+  cells
+}
+
+test "specified cases keep their outcomes, and every other answer is inferred" (
+  recipe: Recipe,
+  size: Trit,
+) {
+  specified = specified_cases(recipe)
+  chain = split(table_from(specified), max_group_size: size + 1)
+  for values in cases() {
+    found = read_off(chain, "outcome", values)
+    if specified.get(values) is some(outcome) {
+      expect found == outcome and chain.answer(values) == :specified(outcome)
+    } else if found is some(outcome) {
+      expect chain.answer(values) == :inferred(outcome)
+    } else {
+      expect chain.answer(values) == :unanswered
+    }
+  }
+}
+
+test "a table is only split into fewer cells, and each category merges something" (recipe: Recipe) {
+  specified = specified_cases(recipe)
+  chain = split(table_from(specified))
+  expect chain.cells() == count_cells(chain.tables)
+  expect chain.cells() < specified.size * 6
+    or (chain.tables.size == 1 and chain.tables[0].rows == specified)
+
+  for link in chain.tables[..chain.tables.size - 1] {
+    expect 1 < link.output.values.size < link.rows.size
+    expect chain.tables.count(
+      reader => reader.inputs.any(column => column.name == link.output.name)
+    ) == 1
+  }
+}

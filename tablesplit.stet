@@ -22,7 +22,7 @@ pub type GroupSize = Int where it >= 1
 pub fn split(original: Table, max_group_size: GroupSize = 3) -> Chain {
   claim identical(result.original, original)
 
-  root = search.split_greedily(numbering.to_node(original), max_group_size)
+  root = search.split_looking_ahead(numbering.to_node(original), max_group_size)
   Chain.checked(original, numbering.to_tables(root, original))
     else panic("the search keeps every outcome, and only makes splits that save cells")
 }

@@ -73,3 +73,18 @@ test "a category doesn't take the name of a column" {
   expect chain.tables.map(heading)
     == ["category 1, b -> category 3", "category 3, category 2 -> outcome"]
 }
+
+// At first, (a, b, c) saves more cells than (a, b) does, and taking it would hide (c, d).
+test "a group doesn't steal a column from its neighbor" {
+  chain = split(table_by(["a", "b", "c", "d", "e", "f"], x => {
+    max((x[0] + x[1]) % 3, (x[2] + x[3]) % 3) * 3 + (x[4] + x[5]) % 3
+  }))
+
+  expect chain.tables.map(heading) == [
+    "a, b -> category 1",
+    "c, d -> category 2",
+    "category 1, category 2 -> category 3",
+    "e, f -> category 4",
+    "category 3, category 4 -> outcome",
+  ]
+}

@@ -4,13 +4,35 @@ import ./groups { merge_group, ranked_groups }
 import ./node { Field, Node }
 import ./partition { Partition }
 
-// Keeps making the split that saves the most cells, until none saves any.
-pub fn split_greedily(take node: Node, max_size: Int) -> Node {
-  loop {
-    decreases node.total_cells()
+// How many groups of each size to look ahead from. The search's time grows in proportion.
+const choices_per_size = 3
 
-    node = best_split(node, max_size) else return node
+// The split that saves the most right now is often a real group plus a column stolen from another,
+// which can then never be found. So this takes the best few splits of each size, finishes each
+// greedily, and makes the one that ends with the fewest cells.
+pub fn split_looking_ahead(take node: Node, max_size: Int) -> Node {
+  loop {
+    choices = promising_splits(node, max_size)
+    node = choices.min_by(choice => split_greedily(choice, max_size).total_cells()) else return node
   }
+}
+
+fn promising_splits(node: Node, max_size: Int) -> List<Node> {
+  var choices = List<Node>(), count_by_size = List.filled(node.fields.size + 1, 0)
+  for group in ranked_groups(node, max_size) {
+    if count_by_size[group.members.size] == choices_per_size { continue }
+    if split_off(node, group.members, max_size) is some(smaller) {
+      choices.push(smaller)
+      count_by_size[group.members.size] += 1
+    }
+  }
+
+  choices
+}
+
+// Keeps making the split that saves the most cells, until none saves any.
+fn split_greedily(take node: Node, max_size: Int) -> Node {
+  loop { node = best_split(node, max_size) else return node }
 }
 
 fn best_split(node: Node, max_size: Int) -> Node? {

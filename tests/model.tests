@@ -100,3 +100,21 @@ test "a table is only split into fewer cells, and each category merges something
     ) == 1
   }
 }
+
+test "a complete table ends up no larger than the tables that it was made from" (recipe: Recipe) {
+  chain = split(table_from(specified_cases(Recipe { ..recipe, changes: [], keep_every: 0 })))
+  expect chain.cells() <= 9 * 3 + 6 * 3 + 18 * 4
+}
+
+// Here (a, c) merges by chance, and at first saves more than either hidden pair.
+test "a chance merge doesn't hide the real groups" {
+  recipe = Recipe {
+    left: [2, 0, 1, 0, 0, 1, 0, 0, 1],
+    right: [1, 0, 1, 2, 0, 2],
+    top: [1, 0, 0, 0, 0, 1, 2, 2, 2, 0, 0, 0, 1, 0, 1, 2, 2, 1],
+    changes: [],
+    keep_every: 0,
+  }
+
+  expect split(table_from(specified_cases(recipe))).cells() <= 9 * 3 + 6 * 3 + 18 * 4
+}

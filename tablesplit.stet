@@ -6,6 +6,7 @@ pub module
 import ./chain
 import ./decision_table
 import ./search/numbering
+import ./search/rejoin
 import ./search/search
 
 pub type Table = decision_table.Table
@@ -22,7 +23,8 @@ pub type GroupSize = Int where it >= 1
 pub fn split(original: Table, max_group_size: GroupSize = 3) -> Chain {
   claim identical(result.original, original)
 
-  root = search.split_looking_ahead(numbering.to_node(original), max_group_size)
+  whole = numbering.to_node(original)
+  root = rejoin.rejoin_unprofitable(search.split_looking_ahead(whole, max_group_size), whole)
   Chain.checked(original, numbering.to_tables(root, original))
     else panic("the search keeps every outcome, and only makes splits that save cells")
 }

@@ -54,7 +54,7 @@ fn Survey.extend(
       groups.push(Group { members: larger, category_count: merged.categories.count, saving: saved })
     }
 
-    if larger.size < @max_size { @extend(larger, combinations, skipped, edit groups) }
+    if larger.size < @max_size { @extend(larger, combinations, copy skipped, edit groups) }
     skipped = skipped.refined_by(values)
   }
 }

@@ -118,3 +118,39 @@ test "a chance merge doesn't hide the real groups" {
 
   expect split(table_from(specified_cases(recipe))).cells() <= 9 * 3 + 6 * 3 + 18 * 4
 }
+
+// The cells of one table that does the work of both `link` and the table that reads it.
+fn joined_cells(chain: Chain, link: Table, reader: Table) -> Int {
+  names = (reader.inputs + link.inputs)
+    .map(column => column.name)
+    .filter(name => name != link.output.name)
+  var rows = Set<List<Text>>()
+  for values, _ in chain.original.rows {
+    rows.add(names.map(name => read_off(chain, name, values) else panic("this case is specified")))
+  }
+
+  rows.size * (names.size + 1)
+}
+
+fn check_that_each_split_pays(recipe: Recipe) {
+  chain = split(table_from(specified_cases(recipe)))
+  for link in chain.tables {
+    for reader in chain.tables {
+      if reader.inputs.any(column => column.name == link.output.name) {
+        expect count_cells([link, reader]) < joined_cells(chain, link, reader)
+      }
+    }
+  }
+}
+
+test "undoing any one split would add cells" (recipe: Recipe) { check_that_each_split_pays(recipe) }
+
+test "a split is undone if later ones leave it saving nothing" {
+  check_that_each_split_pays(Recipe {
+    left: [0, 1, 0, 0, 2, 0, 0, 0, 0],
+    right: [1, 0, 0, 0, 0, 0],
+    top: [1, 1, 1, 0, 0, 0, 2, 0, 0, 1, 0, 0, 0, 0, 1, 0, 0, 0],
+    changes: [],
+    keep_every: 0,
+  })
+}

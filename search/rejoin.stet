@@ -1,0 +1,54 @@
+// Undoes the splits that no longer save cells. A split that paid while its table was large may stop
+// paying once later splits have made that table small.
+
+import ./node { Field, Node }
+import ./partition { Partition }
+
+// `original` is the table before any split. A rejoined table is made from its cases, so that it
+// has no row that only an inferred case would reach.
+pub fn rejoin_unprofitable(node: Node, original: Node) -> Node {
+  var rejoined = copy node
+  for edit field in rejoined.fields {
+    if field.source is :category(child) {
+      field.source = :category(Frozen.of(rejoin_unprofitable(child, original)))
+    }
+  }
+
+  loop {
+    rejoined = rejoin_one(rejoined, original) else return rejoined
+  }
+}
+
+// Folds the first category that doesn't pay into the node, or returns none if they all pay.
+fn rejoin_one(node: Node, original: Node) -> Node? {
+  cases = by_case(node, original)
+  for at, field in node.fields {
+    :category(child) = field.source else continue
+    fields = cases.fields[..at] + by_case(child, original).fields + cases.fields[at + 1..]
+    joined = Node(fields, cases.outcomes)
+    if joined.total_cells() <= node.total_cells() { return joined }
+  }
+
+  none
+}
+
+// A node's columns, with a row for each case of the original.
+data Cases { fields: List<Field>, outcomes: Partition }
+
+fn by_case(node: Node, original: Node) -> Cases {
+  fields = node.fields.map(field => match field.source {
+    :input(at) => original.fields[at]
+    :category(child) => Field { source: field.source, values: by_case(child, original).outcomes }
+  })
+
+  var outcome_of = Map<List<Int>, Int>()
+  for row, outcome in node.outcomes.ids { outcome_of[ids_in_row(node.fields, row)] = outcome }
+
+  ids = List.filled_by(original.row_count(), row => {
+    outcome_of.get(ids_in_row(fields, row)) else panic("every specified case reaches a row")
+  })
+
+  Cases { fields, outcomes: Partition { ids, count: node.outcomes.count } }
+}
+
+fn ids_in_row(fields: [Field], row: Int) -> List<Int> { fields.map(field => field.values.ids[row]) }

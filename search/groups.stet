@@ -54,6 +54,7 @@ fn Survey.extend(
       groups.push(Group { members: larger, category_count: merged.categories.count, saving: saved })
     }
 
+    // allow(may-not-terminate): each level adds a field that is further to the right.
     if larger.size < @max_size { @extend(larger, combinations, copy skipped, edit groups) }
     skipped = skipped.refined_by(values)
   }

@@ -10,6 +10,7 @@ pub fn rejoin_unprofitable(node: Node, original: Node) -> Node {
   var rejoined = copy node
   for edit field in rejoined.fields {
     if field.source is :category(child) {
+      // allow(may-not-terminate): this walks down a finite tree.
       field.source = :category(Frozen.of(rejoin_unprofitable(child, original)))
     }
   }

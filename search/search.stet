@@ -32,6 +32,7 @@ fn promising_splits(node: Node, max_size: Int) -> List<Node> {
 
 // Keeps making the split that saves the most cells, until none saves any.
 fn split_greedily(take node: Node, max_size: Int) -> Node {
+  // allow(may-not-terminate): each split saves cells, and a category's table has fewer fields.
   loop { node = best_split(node, max_size) else return node }
 }
 

@@ -1,6 +1,6 @@
 // Linked tables that stand in for one original table.
 
-import ./decision_table { Table, TableError }
+import ./decision_table { Column, Table, TableError }
 
 // Each of `tables` reads inputs of the original, or the outputs of earlier tables, by name. The
 // last one gives the outcome, and each of the others defines a category.
@@ -18,17 +18,26 @@ pub type Answer =
   | inferred(Text)   // The original doesn't have this case, so the outcome is only a guess.
   | unanswered       // Neither the original nor the chained tables have this case.
 
-// Returns none if the tables break a rule of Chain. Every chain is made here, so the code that
-// proposes the tables doesn't have to be trusted.
+pub type NameError = no_category(Text) | no_label(category: Text, label: Text) | taken(Text)
+
+NameError is Shown {
+  fn text(self) -> Text {
+    match self {
+      :no_category(name) => "there is no category called \"{name}\""
+      :no_label(category, label) => "the category \"{category}\" has no value \"{label}\""
+      :taken(name) => "the name \"{name}\" is already in use"
+    }
+  }
+}
+
+// Returns none if the tables break a rule of Chain. So the code that proposes the tables doesn't
+// have to be trusted.
 internal fn Chain.checked(take original: Table, take tables: List<Table>) -> Chain? {
   claim if result is some(chain) {
     identical(chain.original, old original) and identical(chain.tables, old tables)
   }
 
-  cells = tables.sum(link => link.cells())
-  if cells > original.cells() or (cells == original.cells() and tables.size != 1) { return none }
-  if not reproduces(tables, original) { return none }
-  Chain { original, tables }
+  if can_stand_in(tables, original) { Chain { original, tables } } else { none }
 }
 
 // Answers a case, given a value for each input of the original, in the original's order. A value
@@ -56,6 +65,48 @@ pub fn Chain.cells(self) -> Int {
   claim result == @tables.sum(link => cell_count(link))
 
   @tables.sum(link => link.cells())
+}
+
+// Renames a category, such as "category 1" to "risk", in each table that has it.
+pub fn Chain.name_category(edit self, category: Str, name: Str) fails NameError {
+  claim identical(@original, old @original)
+  claim if fails { identical(self, old self) }
+
+  _ = @category(category)
+  if name == category { return }
+  if @original.has_column(name) or @tables.any(link => link.has_column(name)) { fail :taken(name) }
+  @replace_tables(@tables.map(link => link.with_column_renamed(category, name)))
+}
+
+// Renames one value of a category, such as "#1" to "low", in each table that has it.
+pub fn Chain.name_value(edit self, category: Str, label: Str, name: Str) fails NameError {
+  claim identical(@original, old @original)
+  claim if fails { identical(self, old self) }
+
+  labels = @category(category).values
+  if not labels.has(label) { fail :no_label(category, label) }
+  if name == label { return }
+
+  // Two values with one name would be merged, though they lead to different outcomes.
+  if labels.has(name) { fail :taken(name) }
+  @replace_tables(@tables.map(link => link.with_value_renamed(category, label, name)))
+}
+
+fn Chain.category(self, name: Str) -> Column fails NameError {
+  if name == @original.output.name { fail :no_category(name) }
+  link = @tables.first_where(link => link.output.name == name) else fail :no_category(name)
+  link.output
+}
+
+fn Chain.replace_tables(edit self, take renamed: List<Table>) {
+  if not can_stand_in(renamed, @original) { panic("an unused name changes no outcome") }
+  @tables = renamed
+}
+
+fn can_stand_in(tables: [Table], original: Table) -> Bool {
+  cells = tables.sum(link => link.cells())
+  is_small_enough = cells < original.cells() or (cells == original.cells() and tables.size == 1)
+  is_small_enough and reproduces(tables, original)
 }
 
 spec fn cell_count(link: Table) -> Int { link.rows.size * link.inputs.size + link.rows.size }

@@ -1,4 +1,4 @@
-import ./samples { every_case, table_of }
+import ./samples { every_case, heading, table_of }
 
 // Snow and rain are alike. Nothing is said of snow at night, or of sun at dusk.
 fn outings() -> Table {
@@ -66,4 +66,38 @@ test "the check rejects a split that saves nothing" {
   // These have exactly the original's cells.
   empty = table_of(["sky plan"])
   expect Chain.checked(empty, [table_of(["sky weather"]), table_of(["weather plan"])]) is none
+}
+
+test "a category and its values are renamed in both tables" {
+  var chain = chained_outings()
+  chain.name_category("weather", "outlook")
+  chain.name_value("outlook", "dry", "noon")  // Another column has this value too.
+  chain.name_value("outlook", "noon", "fine")
+  expect chain.tables[0] == table_of(["sky outlook", "sun fine", "rain wet", "snow wet"])
+  expect heading(chain.tables[1]) == "outlook, time -> plan"
+  expect chain.tables[1].inputs[0].values.keys() == ["fine", "wet"]
+  expect chain.tables[1].rows.key_at(1) == ["fine", "noon"]
+}
+
+test "a name that is in use is refused, even by an input that no table reads" {
+  var chain = chained_outings()
+  name = each("sky", "wind", "time", "plan")
+  expect chain.name_category("weather", name) fails :taken(name)
+  expect chain.name_value("weather", "dry", "wet") fails :taken("wet")
+  expect chain == chained_outings()
+}
+
+test "only a category can be named" {
+  var chain = chained_outings()
+  name = each("sky", "plan", "season")
+  expect chain.name_category(name, "other") fails :no_category(name)
+  expect chain.name_value(name, "walk", "other") fails :no_category(name)
+  expect chain.name_value("weather", "damp", "other") fails :no_label("weather", "damp")
+}
+
+test "keeping a name is allowed" {
+  var chain = chained_outings()
+  chain.name_category("weather", "weather")
+  chain.name_value("weather", "dry", "dry")
+  expect chain == chained_outings()
 }

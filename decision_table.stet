@@ -83,6 +83,43 @@ pub fn Table.has_column(self, name: Str) -> Bool {
   @output.name == name or @inputs.any(column => column.name == name)
 }
 
+// The caller sees to it that no column has the new name.
+internal fn Table.with_column_renamed(self, from: Str, to: Str) -> Table {
+  var renamed = copy self
+  for edit column in renamed.inputs {
+    if column.name == from { column.name = to }
+  }
+
+  if renamed.output.name == from { renamed.output.name = to }
+  renamed
+}
+
+// The caller sees to it that the column doesn't have the new value.
+internal fn Table.with_value_renamed(self, column_name: Str, from: Str, to: Str) -> Table {
+  renaming = Renaming { column_name, from, to }
+  var rows = Map<List<Text>, Text>()
+  for values, outcome in @rows {
+    key = List.filled_by(values.size, at => renaming.of_value(@inputs[at], values[at]))
+    rows[key] = renaming.of_value(@output, outcome)
+  }
+
+  Table {
+    inputs: @inputs.map(column => renaming.of_column(column)),
+    output: renaming.of_column(@output),
+    rows,
+  }
+}
+
+type Renaming { column_name: Str, from: Str, to: Str }
+
+fn Renaming.of_value(self, column: Column, value: Str) -> Text {
+  if column.name == @column_name and value == @from { @to } else { value }
+}
+
+fn Renaming.of_column(self, column: Column) -> Column {
+  Column { name: column.name, values: Set.of(column.values.map(value => @of_value(column, value))) }
+}
+
 // Fails unless there is one value for each input, and the table has heard of each.
 internal fn Table.check_case(self, values: [Text]) fails TableError {
   @check_count(values)

@@ -14,6 +14,7 @@ pub type Column = decision_table.Column
 pub type TableError = decision_table.TableError
 pub type Chain = chain.Chain
 pub type Answer = chain.Answer
+pub type NameError = chain.NameError
 
 pub type GroupSize = Int where it >= 1
 

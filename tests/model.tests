@@ -154,3 +154,27 @@ test "a split is undone if later ones leave it saving nothing" {
     keep_every: 0,
   })
 }
+
+// These collide with each other, and with the original's columns and values.
+const new_names: List<Text> = ["category 1", "category 2", "#1", "#2", "a", "outcome", "0", "risk"]
+
+type Pick = Int where 0 <= it < 2
+type Name = Int where 0 <= it < 8
+type Naming = category(Pick, Name) | value(Pick, Pick, Name)
+
+test "naming never changes an answer" (recipe: Recipe, namings: [Naming; 12]) {
+  before = split(table_from(specified_cases(recipe)))
+  var chain = copy before
+  for naming in namings {
+    match naming {
+      :category(from, to) => chain.name_category(new_names[from], new_names[to]) catch _ {}
+      :value(at, from, to) => chain.name_value(
+        new_names[at],
+        new_names[2 + from],
+        new_names[to],
+      ) catch _ {}
+    }
+  }
+
+  for values in cases() { expect chain.answer(values) == before.answer(values) }
+}

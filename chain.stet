@@ -1,5 +1,8 @@
 // Linked tables that stand in for one original table.
 
+part report
+
+import unicode
 import ./decision_table { Column, Table, TableError }
 
 // Each of `tables` reads inputs of the original, or the outputs of earlier tables, by name. The
@@ -115,18 +118,22 @@ fn reproduces(tables: [Table], original: Table) -> Bool {
   every values, outcome in original.rows { follow(tables, original, values) == outcome }
 }
 
-// Looks a case up in each table in turn, as a reader would. It's none if a table has no row for it.
 fn follow(tables: [Table], original: Table, values: [Text]) -> Text? {
-  var known = Map<Str, Str>(), outcome: Str? = none
+  known = try look_up(tables, original, values)
+  try known.get(original.output.name)
+}
+
+// Looks a case up in each table in turn, as a reader would, and returns the value of each column.
+// It's none if a table has no row for the case.
+fn look_up(tables: [Table], original: Table, values: [Text]) -> Map<Str, Str>? {
+  var known = Map<Str, Str>()
   for at, column in original.inputs { known[column.name] = try values.get(at) }
 
   for link in tables {
     var key = List<Text>()
     for column in link.inputs { key.push(try known.get(column.name)) }
-    found = try link.rows.get(key)
-    known[link.output.name] = found
-    outcome = found
+    known[link.output.name] = try link.rows.get(key)
   }
 
-  outcome
+  known
 }

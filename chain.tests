@@ -101,3 +101,39 @@ test "keeping a name is allowed" {
   chain.name_value("weather", "dry", "dry")
   expect chain == chained_outings()
 }
+
+test "the report marks each row that answers an unspecified case" {
+  expect chained_outings().report() == """
+    sky   ->  weather
+    sun   ->  dry
+    rain  ->  wet
+    snow  ->  wet
+
+    weather  time   ->  plan
+    dry      dawn   ->  walk
+    dry      noon   ->  walk
+    dry      night  ->  read
+    wet      dawn   ->  read
+    wet      noon   ->  read
+    wet      dusk   ->  read
+    wet      night  ->  read  (*)
+
+    (*) This row also answers cases that were unspecified. Those answers are inferred.
+    Inputs that aren't needed: wind
+    Cells: 27, from 80
+
+    """
+}
+
+test "a complete table's report has no marks" {
+  original = table_of(["sky plan", "sun walk", "rain read"])
+  chain = Chain.checked(original, [original]) else panic("a table can stand in for itself")
+  expect chain.report() == "sky   ->  plan\nsun   ->  walk\nrain  ->  read\n\nCells: 4, from 4\n"
+}
+
+test "a row is marked even if it answers more cases than an Int can count" {
+  var original = Table(List.filled_by(70, at => "input {at}"), "plan")
+  for value in ["yes", "no"] { original.add(List.filled(70, value), "walk") }
+  chain = Chain.checked(original, [table_of(["plan", "walk"])]) else panic("it's always walk")
+  expect chain.inferring_rows().size == 1
+}

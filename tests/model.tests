@@ -178,3 +178,17 @@ test "naming never changes an answer" (recipe: Recipe, namings: [Naming; 12]) {
 
   for values in cases() { expect chain.answer(values) == before.answer(values) }
 }
+
+test "a row is marked exactly when an inferred answer comes from it" (recipe: Recipe) {
+  specified = specified_cases(recipe)
+  chain = split(table_from(specified))
+  last = chain.tables[chain.tables.size - 1]
+  var expected = Set<List<Text>>()
+  for values in cases() {
+    if not specified.has(values) and read_off(chain, "outcome", values) is not none {
+      expected.add(last.inputs.filter_map(column => read_off(chain, column.name, values)))
+    }
+  }
+
+  expect chain.inferring_rows() == expected
+}

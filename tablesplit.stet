@@ -16,16 +16,22 @@ pub type Chain = chain.Chain
 pub type Answer = chain.Answer
 pub type NameError = chain.NameError
 
-pub type GroupSize = Int where it >= 1
+pub type Positive = Int where it >= 1
 
 // Splits a table into a chain of smaller ones, trying every group of up to `max_group_size`
-// columns. A group can include categories, so a category may stand for more inputs than that. If no
-// split saves any cells, the chain has one table, with the original's rows.
-pub fn split(original: Table, max_group_size: GroupSize = 3) -> Chain {
+// columns. A group can include categories, so a category may stand for more inputs than that.
+//
+// A split is kept only if it saves at least `min_saving` cells, so raise that for fewer categories
+// to name. If none is kept, the chain has one table.
+pub fn split(original: Table, max_group_size: Positive = 3, min_saving: Positive = 1) -> Chain {
   claim identical(result.original, original)
 
   whole = numbering.to_node(original)
-  root = rejoin.rejoin_unprofitable(search.split_looking_ahead(whole, max_group_size), whole)
+  found = search.split_looking_ahead(whole, max_group_size)
+  kept = rejoin.rejoin_unprofitable(found, whole, min_saving)
+
+  // Undoing a split can add cells, so what's left may no longer be worth having.
+  root = if whole.total_cells() - kept.total_cells() >= min_saving { kept } else { whole }
   Chain.checked(original, numbering.to_tables(root, original))
     else panic("the search keeps every outcome, and only makes splits that save cells")
 }

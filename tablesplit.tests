@@ -88,3 +88,14 @@ test "a group doesn't steal a column from its neighbor" {
     "category 3, category 4 -> outcome",
   ]
 }
+
+test "a split is kept only if it saves as many cells as the caller asks" {
+  scores = table_by(["a", "b", "c", "plan"], x => (x[0] + x[1] + x[2] + 1) / 3 * 3 + x[3])
+
+  // Adding up a and b first takes 27 + 45 cells in place of 108.
+  expect split(scores, min_saving: 36).tables.size == 3
+  expect split(scores, min_saving: 37).tables.map(heading)
+    == ["a, b, c -> category 1", "category 1, plan -> outcome"]
+  expect split(scores, min_saving: 405 - 135).cells() == 135
+  expect split(scores, min_saving: Int.max_value()).tables == [scores]
+}

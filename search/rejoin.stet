@@ -1,4 +1,4 @@
-// Undoes the splits that no longer save cells. A split that paid while its table was large may stop
+// Undoes the splits that save too few cells. A split that paid while its table was large may stop
 // paying once later splits have made that table small.
 
 import ./node { Field, Node }
@@ -6,28 +6,28 @@ import ./partition { Partition }
 
 // `original` is the table before any split. A rejoined table is made from its cases, so that it
 // has no row that only an inferred case would reach.
-pub fn rejoin_unprofitable(node: Node, original: Node) -> Node {
+pub fn rejoin_unprofitable(node: Node, original: Node, min_saving: Int) -> Node {
   var rejoined = copy node
   for edit field in rejoined.fields {
     if field.source is :category(child) {
       // allow(may-not-terminate): this walks down a finite tree.
-      field.source = :category(Frozen.of(rejoin_unprofitable(child, original)))
+      field.source = :category(Frozen.of(rejoin_unprofitable(child, original, min_saving)))
     }
   }
 
   loop {
-    rejoined = rejoin_one(rejoined, original) else return rejoined
+    rejoined = rejoin_one(rejoined, original, min_saving) else return rejoined
   }
 }
 
 // Folds the first category that doesn't pay into the node, or returns none if they all pay.
-fn rejoin_one(node: Node, original: Node) -> Node? {
+fn rejoin_one(node: Node, original: Node, min_saving: Int) -> Node? {
   cases = by_case(node, original)
   for at, field in node.fields {
     :category(child) = field.source else continue
     fields = cases.fields[..at] + by_case(child, original).fields + cases.fields[at + 1..]
     joined = Node(fields, cases.outcomes)
-    if joined.total_cells() <= node.total_cells() { return joined }
+    if joined.total_cells() - node.total_cells() < min_saving { return joined }
   }
 
   none

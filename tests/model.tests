@@ -132,18 +132,24 @@ fn joined_cells(chain: Chain, link: Table, reader: Table) -> Int {
   rows.size * (names.size + 1)
 }
 
-fn check_that_each_split_pays(recipe: Recipe) {
-  chain = split(table_from(specified_cases(recipe)))
+fn check_that_each_split_pays(recipe: Recipe, min_saving: Int = 1) {
+  chain = split(table_from(specified_cases(recipe)), min_saving: min_saving)
+  expect chain.cells() + min_saving <= chain.original.cells()
+    or chain.tables.map(link => link.rows) == [chain.original.rows]
   for link in chain.tables {
     for reader in chain.tables {
       if reader.inputs.any(column => column.name == link.output.name) {
-        expect count_cells([link, reader]) < joined_cells(chain, link, reader)
+        expect count_cells([link, reader]) + min_saving <= joined_cells(chain, link, reader)
       }
     }
   }
 }
 
 test "undoing any one split would add cells" (recipe: Recipe) { check_that_each_split_pays(recipe) }
+
+test "each split saves as many cells as the caller asks" (recipe: Recipe, extra: u8) {
+  check_that_each_split_pays(recipe, Int(extra) + 1)
+}
 
 test "a split is undone if later ones leave it saving nothing" {
   check_that_each_split_pays(Recipe {

@@ -3,8 +3,10 @@
 
 pub module
 
+import csv
 import ./chain
 import ./decision_table
+import ./from_csv
 import ./search/numbering
 import ./search/rejoin
 import ./search/search
@@ -15,6 +17,8 @@ pub type TableError = decision_table.TableError
 pub type Chain = chain.Chain
 pub type Answer = chain.Answer
 pub type NameError = chain.NameError
+pub type CsvError = from_csv.CsvError
+pub type CsvProblem = from_csv.CsvProblem
 
 pub type Positive = Int where it >= 1
 
@@ -34,4 +38,10 @@ pub fn split(original: Table, max_group_size: Positive = 3, min_saving: Positive
   root = if whole.total_cells() - kept.total_cells() >= min_saving { kept } else { whole }
   Chain.checked(original, numbering.to_tables(root, original))
     else panic("the search keeps every outcome, and only makes splits that save cells")
+}
+
+// Reads a table whose first row names the columns, and whose last column is the outcome. A row with
+// a blank outcome specifies nothing.
+pub fn read_csv(text: Str, separator: csv.Separator = ',') -> Table fails CsvError {
+  from_csv.read_csv(text, separator)
 }

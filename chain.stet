@@ -57,6 +57,12 @@ pub fn Chain.answer(self, values: [Text]) -> Answer fails TableError {
     }
   }
 
+  // A case is only refused if it's malformed.
+  claim if values.size == @original.inputs.size
+      and every at, column in @original.inputs { column.values.has(values[at]) } {
+    succeeds
+  }
+
   is_specified = @original.rows.has(values)
   if not is_specified { @original.check_case(values) }
   outcome = follow(@tables, @original, values) else return :unanswered

@@ -1,3 +1,4 @@
+import random
 import ./samples { heading, table_by, table_of }
 
 // This is 0, 1 or 2, and no two of its inputs can be merged without the third.
@@ -98,4 +99,21 @@ test "a split is kept only if it saves as many cells as the caller asks" {
     == ["a, b, c -> category 1", "category 1, plan -> outcome"]
   expect split(scores, min_saving: 405 - 135).cells() == 135
   expect split(scores, min_saving: Int.max_value()).tables == [scores]
+}
+
+test "a hidden category is found in a table of 729 cases that is only half specified" {
+  var rng = random.new(each(1..=5))
+  chain = split(table_by(["a", "d", "b", "e", "c", "f"], x => {
+    if rng.below(2) == 0 { risk(x[0], x[2], x[4]) * 27 + x[1] * 9 + x[3] * 3 + x[5] } else { none }
+  }))
+
+  expect chain.tables.map(heading) == ["a, b, c -> category 1", "category 1, d, e, f -> outcome"]
+
+  // Each level of risk has one label, and each label has one level.
+  pairs = chain.tables[0].rows.map((values, label) => {
+    x = values.map(value => Int(value[0]) - '0')
+    (risk(x[0], x[1], x[2]), label)
+  })
+
+  expect Set.of(pairs).size == 3 and chain.tables[0].output.values.size == 3
 }

@@ -15,3 +15,16 @@
 3. An answer for a case that I left unspecified is always marked as inferred, and no other is.
 4. If I give one case two outcomes, I'm told, and neither is silently chosen.
 5. Naming a category never changes an answer.
+
+## Other rules
+- A category always merges at least two combinations. Merely numbering a group's combinations can
+  save cells, but it isn't done, since it explains nothing.
+- A group may be a single column, whose values are then merged.
+- Combinations that are seen to agree are merged first, and then those that merely don't conflict.
+- Categories are called "category 1", "category 2" and so on, skipping the names of the original's
+  columns. Their values are "#1", "#2" and so on, in the order in which the original reaches them.
+- A category's table lists its rows by value. The last table keeps the original's order.
+- The original's columns and values can't be renamed.
+- If every specified case has the same outcome, the chain is one table with no inputs and one row.
+- In CSV, cells are trimmed, empty rows are skipped, and a blank input is refused. A row with a
+  blank outcome doesn't cancel another row that specifies the same case.

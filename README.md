@@ -1,2 +1,108 @@
 # tablesplit
-A Stet package that factors one large decision table into smaller chained tables.
+A Stet package that factors one large decision table into smaller chained tables. It finds groups
+of inputs that matter only through a hidden category, such as three columns that together just mean
+low, medium or high risk, and gives each group a table of its own for you to name.
+
+Add it to your project with `stet add DIR local/tablesplit`, where DIR is this folder.
+
+```stet
+import local/tablesplit
+
+fn main() {
+  var plans = tablesplit.Table(["sky", "wind", "day"], "plan")
+  for sky in ["sun", "rain", "snow"] {
+    for wind in ["calm", "gale"] {
+      is_fine = sky == "sun" and wind == "calm"
+      plans.add([sky, wind, "Friday"], if is_fine { "cycle" } else { "bus" })
+      plans.add([sky, wind, "Saturday"], if is_fine { "hike" } else { "shop" })
+      if sky != "snow" { plans.add([sky, wind, "Sunday"], if is_fine { "swim" } else { "read" }) }
+    }
+  }
+
+  var chain = tablesplit.split(plans, min_saving: 10)
+  chain.name_category("category 1", "weather")
+  chain.name_value("weather", "#1", "fine")
+  chain.name_value("weather", "#2", "foul")
+  Console.print(chain.report())
+
+  match chain.answer(["snow", "calm", "Sunday"]) {
+    :specified(plan) => Console.print(plan)
+    :inferred(plan) => Console.print("{plan}, but that's a guess")
+    :unanswered => Console.print("no idea")
+  }
+}
+```
+```text
+sky   wind  ->  weather
+sun   calm  ->  fine
+sun   gale  ->  foul
+rain  calm  ->  foul
+rain  gale  ->  foul
+snow  calm  ->  foul
+snow  gale  ->  foul
+
+weather  day       ->  plan
+fine     Friday    ->  cycle
+fine     Saturday  ->  hike
+fine     Sunday    ->  swim
+foul     Friday    ->  bus
+foul     Saturday  ->  shop
+foul     Sunday    ->  read   (*)
+
+(*) This row also answers cases that were unspecified. Those answers are inferred.
+Cells: 36, from 64
+
+read, but that's a guess
+```
+demo/main.stet does the same for an insurer's table of 243 cases in a CSV file. Build it with
+`stet build demo/main.stet -o tmp/demo`, and run `tmp/demo`.
+
+| Call | What it does |
+|-|-|
+| `Table(inputs, output)` | Makes a table with these column names, in which every case is unspecified. |
+| `add(values, outcome)` | Specifies a case. It fails if the case already has another outcome. |
+| `mention(values)` | Makes known a value that no specified case has. |
+| `read_csv(text, separator = ',')` | Reads a table whose last column is the outcome. A blank outcome specifies nothing. |
+| `split(table, max_group_size = 3, min_saving = 1)` | Returns a `Chain`. Raise `min_saving`, in cells, to have fewer categories to name. |
+| `chain.tables` | The linked tables, each after those that it reads. The last gives the outcome. |
+| `chain.answer(values)` | Returns `:specified(outcome)`, `:inferred(outcome)` or `:unanswered`. It fails on a value that the table never mentioned. |
+| `chain.name_category(category, name)`, `chain.name_value(category, label, name)` | Rename a category or one of its values. They fail if the name is in use. |
+| `chain.report()` | The tables as text, with a mark on each row that gives inferred answers. |
+| `chain.inferring_rows()`, `chain.unused_inputs()`, `chain.cells()` | The report's facts, for a layout of your own. |
+
+Ask `chain.answer` about a case, and don't look it up in `chain.tables` yourself: a table can't
+tell which of its answers are inferred.
+
+## How it chooses
+A table's cells are its specified rows times its columns, including the outcome's. For each small
+group of columns, the search merges the value combinations that never lead to different outcomes.
+It tries the groups that save the most cells, looks ahead to see which ends smallest, and repeats on
+the tables that result. An input that isn't needed is left out.
+
+The search is a heuristic, so a smaller chain may exist. The emptier a table is, the more of its
+combinations merge by chance, so read a category before you believe in it.
+
+Time grows with the rows and with the number of groups. On one core, 729 rows of 6 inputs took 5 ms,
+and 531,441 rows of 12 took 30 s. With 900 rows, 20 inputs took 3 s and 30 took 17 s. For a table
+that's wider still, lower `max_group_size`.
+
+## What's proved
+- `answer` gives each specified case its original outcome, marked as specified, which rests on the
+  check below. Any other case that the tables answer is marked as inferred, and a case made of known
+  values is never refused.
+- `add` refuses a second outcome for a case. A refused row changes nothing, and an accepted one
+  changes no other case.
+- Naming leaves the original as it was, and a name that's refused changes nothing.
+
+**Checked on every call.** Before `split` or a naming returns, it runs each specified case through
+the tables, and counts their cells. They have to give every outcome exactly, and to have fewer cells
+than the original if there is more than one table, or else no more. It's proved that no chain
+escapes this check. A bug in the search would be a panic, and not a wrong chain.
+
+**Only tested.**
+- The lookup of a case in the tables, which `answer` and the check share. It's compared with a
+  separate, plain one on generated tables.
+- That the search passes the check and finds hidden categories, and that undoing any one of its
+  splits would add at least `min_saving` cells.
+- That naming changes no inferred answer.
+- The report and its marks, and reading CSV.

@@ -198,3 +198,13 @@ test "a row is marked exactly when an inferred answer comes from it" (recipe: Re
 
   expect chain.inferring_rows() == expected
 }
+
+test "a table of scattered cases keeps its outcomes" (rows: List<([Trit; 5], Trit)>, size: u8) {
+  var specified = Map<List<Text>, Text>()
+  for (values, outcome) in rows { specified[values.map(value => "{value}")] = "{outcome}" }
+
+  original = table_from(specified)
+  chain = split(original, max_group_size: Int(size) + 1)
+  expect count_cells(chain.tables) <= count_cells([original])
+  for values, outcome in specified { expect read_off(chain, "outcome", values) == outcome }
+}

@@ -1,7 +1,8 @@
 // Checks `split` on generated tables against a plain reading of the tables that it returns.
 
 import ../samples { every_case }
-import ../tablesplit { Chain, Table, split }
+import ../tablesplit { Table, split }
+import ./plain { count_cells, read_off }
 
 type Trit = Int where 0 <= it <= 2
 
@@ -43,47 +44,12 @@ fn table_from(specified: Map<List<Text>, Text>) -> Table {
   original
 }
 
-// Works a column's value out from the top down, by searching for the table and row that give it.
-fn read_off(chain: Chain, name: Str, values: [Text]) -> Text? {
-  if chain.original.inputs.find_where(column => column.name == name) is some(at) {
-    return values[at]
-  }
-
-  link = try chain.tables.first_where(link => link.output.name == name)
-  var wanted = List<Text>()
-  for column in link.inputs { wanted.push(try read_off(chain, column.name, values)) }
-  for row, outcome in link.rows {
-    if row == wanted { return outcome }
-  }
-
-  none
-}
-
-fn count_cells(tables: [Table]) -> Int {
-  var cells = 0
-  for link in tables {
-    for row, _ in link.rows { cells += row.size + 1 }
-  }
-
-  cells
-}
-
 test "specified cases keep their outcomes, and every other answer is inferred" (
   recipe: Recipe,
   size: Trit,
 ) {
   specified = specified_cases(recipe)
-  chain = split(table_from(specified), max_group_size: size + 1)
-  for values in cases() {
-    found = read_off(chain, "outcome", values)
-    if specified.get(values) is some(outcome) {
-      expect found == outcome and chain.answer(values) == :specified(outcome)
-    } else if found is some(outcome) {
-      expect chain.answer(values) == :inferred(outcome)
-    } else {
-      expect chain.answer(values) == :unanswered
-    }
-  }
+  plain.check_answers(split(table_from(specified), max_group_size: size + 1), specified)
 }
 
 test "a table is only split into fewer cells, and each category merges something" (recipe: Recipe) {
@@ -93,12 +59,7 @@ test "a table is only split into fewer cells, and each category merges something
   expect chain.cells() < specified.size * 6
     or (chain.tables.size == 1 and chain.tables[0].rows == specified)
 
-  for link in chain.tables[..chain.tables.size - 1] {
-    expect 1 < link.output.values.size < link.rows.size
-    expect chain.tables.count(
-      reader => reader.inputs.any(column => column.name == link.output.name)
-    ) == 1
-  }
+  plain.check_that_each_category_merges(chain)
 }
 
 test "a complete table ends up no larger than the tables that it was made from" (recipe: Recipe) {
@@ -119,30 +80,11 @@ test "a chance merge doesn't hide the real groups" {
   expect split(table_from(specified_cases(recipe))).cells() <= 9 * 3 + 6 * 3 + 18 * 4
 }
 
-// The cells of one table that does the work of both `link` and the table that reads it.
-fn joined_cells(chain: Chain, link: Table, reader: Table) -> Int {
-  names = (reader.inputs + link.inputs)
-    .map(column => column.name)
-    .filter(name => name != link.output.name)
-  var rows = Set<List<Text>>()
-  for values, _ in chain.original.rows {
-    rows.add(names.map(name => read_off(chain, name, values) else panic("this case is specified")))
-  }
-
-  rows.size * (names.size + 1)
-}
-
 fn check_that_each_split_pays(recipe: Recipe, min_saving: Int = 1) {
-  chain = split(table_from(specified_cases(recipe)), min_saving: min_saving)
-  expect chain.cells() + min_saving <= chain.original.cells()
-    or chain.tables.map(link => link.rows) == [chain.original.rows]
-  for link in chain.tables {
-    for reader in chain.tables {
-      if reader.inputs.any(column => column.name == link.output.name) {
-        expect count_cells([link, reader]) + min_saving <= joined_cells(chain, link, reader)
-      }
-    }
-  }
+  plain.check_savings(
+    split(table_from(specified_cases(recipe)), min_saving: min_saving),
+    min_saving,
+  )
 }
 
 test "undoing any one split would add cells" (recipe: Recipe) { check_that_each_split_pays(recipe) }
@@ -186,17 +128,8 @@ test "naming never changes an answer" (recipe: Recipe, namings: [Naming; 12]) {
 }
 
 test "a row is marked exactly when an inferred answer comes from it" (recipe: Recipe) {
-  specified = specified_cases(recipe)
-  chain = split(table_from(specified))
-  last = chain.tables[chain.tables.size - 1]
-  var expected = Set<List<Text>>()
-  for values in cases() {
-    if not specified.has(values) and read_off(chain, "outcome", values) is not none {
-      expected.add(last.inputs.filter_map(column => read_off(chain, column.name, values)))
-    }
-  }
-
-  expect chain.inferring_rows() == expected
+  chain = split(table_from(specified_cases(recipe)))
+  expect chain.inferring_rows() == plain.rows_that_infer(chain)
 }
 
 test "a table of scattered cases keeps its outcomes" (rows: List<([Trit; 5], Trit)>, size: u8) {

@@ -1,0 +1,48 @@
+// Checks `split` on tables whose inputs and hidden categories differ from one run to the next.
+
+import ../tablesplit { Chain, split }
+import ./plain
+import ./planted
+
+type GroupSize = Int where 1 <= it <= 4
+
+test "a table of any shape keeps its outcomes, and has its guesses marked" (
+  seed: u64,
+  size: GroupSize,
+) {
+  made = planted.any_table(seed)
+  chain = split(made.original, max_group_size: size)
+  plain.check_answers(chain, made.specified)
+  expect chain.inferring_rows() == plain.rows_that_infer(chain)
+}
+
+test "in a table of any shape, each split merges something and pays" (seed: u64, extra: u8?) {
+  min_saving = Int(extra else 0) / 4 + 1
+  chain = split(planted.any_table(seed).original, min_saving: min_saving)
+  expect chain.cells() == plain.count_cells(chain.tables)
+  plain.check_that_each_category_merges(chain)
+  plain.check_savings(chain, min_saving)
+}
+
+test "categories that feed each other are all found" (seed: u64) {
+  made = planted.nested_table(seed)
+  chain = split(made.original)
+  expect chain.cells() == made.cells and chain.tables.size == made.original.inputs.size - 1
+  plain.check_answers(chain, made.specified)
+}
+
+fn has_nested_category(chain: Chain) -> Bool {
+  chain.tables[..chain.tables.size - 1].any(link => {
+    link.inputs.any(column => not chain.original.has_column(column.name))
+  })
+}
+
+// Otherwise the tests above could pass without trying what they're for.
+test "the generated tables have every width, and lead to nested chains with gaps" {
+  made = List.filled_by(80, seed => planted.any_table(u64(seed)))
+  expect Set.of(made.map(one => one.original.inputs.size)).size == 9
+
+  nested = made.filter(one => one.depth >= 3).map(one => split(one.original))
+  expect nested.count(chain => has_nested_category(chain) and chain.inferring_rows().size > 0) >= 5
+  expect any seed in 0..10 { planted.nested_table(u64(seed)).depth == 4 }
+}

@@ -39,17 +39,20 @@ pub fn read_csv(text: Str, separator: csv.Separator) -> Table fails CsvError {
 
 // Cells are trimmed, since a stray space would otherwise make a value that looks like another.
 fn next_row(edit reader: csv.Reader) -> List<Text>? fails CsvError {
-  has_row = reader.next() catch cause {
-    fail CsvError { line: cause.line, problem: :syntax(cause.kind) }
-  }
+  loop {
+    has_row = reader.next() catch cause {
+      fail CsvError { line: cause.line, problem: :syntax(cause.kind) }
+    }
 
-  if has_row { reader.row.map(cell => "{cell.trim()}") } else { none }
+    if not has_row { return none }
+
+    // A spreadsheet writes an empty line as a row of empty cells.
+    row = reader.row.map(cell => "{cell.trim()}")
+    if row.any(cell => not cell.is_empty()) { return row }
+  }
 }
 
 fn add_row(edit decisions: Table, row: [Text]) -> CsvProblem? {
-  // A spreadsheet writes an empty line as a row of empty cells.
-  if row.all(cell => cell.is_empty()) { return none }
-
   last = decisions.inputs.size
   if row.size != last + 1 { return :refused(:wrong_value_count(last + 1, row.size)) }
 

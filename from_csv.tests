@@ -12,6 +12,12 @@ test "a spreadsheet's export is read, despite its mark, padding and empty rows" 
   expect read_csv(text, ';') == table_of(["sky plan", "sun walk"])
 }
 
+test "an empty row above the header is skipped too" {
+  empty = each(",", " ", "\"\"")
+  expect read_csv("{empty}\nsky,plan\nsun,walk", ',') == table_of(["sky plan", "sun walk"])
+  expect read_csv(empty, ',') fails CsvError { line: 1, problem: :no_header }
+}
+
 fn complaint(text: Str) -> Text {
   _ = read_csv(text, ',') catch error { return "{error}" }
   "none"

@@ -26,6 +26,7 @@ data Sheet {
   delimiter: Delimiter,
   has_byte_order_mark: Bool,
   has_last_newline: Bool,
+  empty_first_line: (Width, Style)?,
   lines: List<Line>,
 }
 
@@ -44,6 +45,7 @@ fn Sheet.values_in(self, row: Row) -> List<Text> { row.values[..@width].map(word
 // The text up to the end of the first `count` lines after the header.
 fn Sheet.written(self, count: Int) -> Text {
   var text = if @has_byte_order_mark { "\u{feff}" } else { "" }
+  if @empty_first_line is some((width, style)) { text.add(@line_of(List.filled(width, ""), style)) }
   text.add("{(@names() + ["plan"]).join("{Char(@separator())}")}\n")
   for line in @lines[..count] {
     text.add(match line {

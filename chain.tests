@@ -131,6 +131,24 @@ test "a complete table's report has no marks" {
   expect chain.report() == "sky   ->  plan\nsun   ->  walk\nrain  ->  read\n\nCells: 4, from 4\n"
 }
 
+test "the mark can't be mistaken for the tables' own text" {
+  var original = Table(["sky", "day"], "plan")
+  original.add(["sun", "Friday"], each("walk (*)", "walk (\u{200e}*)"))
+  original.add(["rain", "Sunday"], "read (**)")
+  original.add(["sun", "Sunday"], original.rows[["sun", "Friday"]])
+  var short = Table(["sky"], "plan")
+  for values, outcome in original.rows { short.add(values[..1], outcome) }
+
+  chain = Chain.checked(original, [short]) else panic("the day doesn't matter")
+  expect chain.report().lines()[..5] == [
+    "sky   ->  plan",
+    "sun   ->  walk (*)",
+    "rain  ->  read (**)  (***)",
+    "",
+    "(***) This row also answers cases that were unspecified. Those answers are inferred.",
+  ]
+}
+
 test "a row is marked even if it answers more cases than an Int can count" {
   var original = Table(List.filled_by(70, at => "input {at}"), "plan")
   for value in ["yes", "no"] { original.add(List.filled(70, value), "walk") }

@@ -2,12 +2,11 @@
 
 part of chain
 
-const mark = "(*)"
-
 // Lays the tables out as plain text, in the order in which they're read, and marks the rows that
 // give inferred answers.
 pub fn Chain.report(self) -> Text {
   inferring = @inferring_rows()
+  mark = @unused_mark()
   var text = ""
   for at, link in @tables {
     var lines: List<List<Text>> = [
@@ -34,6 +33,24 @@ pub fn Chain.report(self) -> Text {
   }
 
   text + "Cells: {@cells()}, from {@original.cells()}\n"
+}
+
+// This is "(*)", with more stars if the tables' own text has that, as a footnote in an outcome may.
+// Otherwise a row could seem to be marked when it isn't.
+fn Chain.unused_mark(self) -> Text {
+  var cells = List<List<Text>>()
+  for link in @tables {
+    for column in link.inputs + [link.output] {
+      cells.push([column.name])
+      for value in column.values { cells.push([value]) }
+    }
+  }
+
+  // The layout leaves out some invisible characters, so what counts is the text as it's shown.
+  shown = unicode.format_table(cells, [])
+  var stars = "*"
+  while shown.contains("({stars})") { stars.add("*") }
+  "({stars})"
 }
 
 // The inputs of the original that no table reads, because the specified outcomes can be told

@@ -4,6 +4,7 @@ part report
 
 import unicode
 import ./decision_table { Column, Table, TableError }
+import ./lookup { follow, look_up, outcome_for }
 
 // Each of `tables` reads inputs of the original, or the outputs of earlier tables, by name. The
 // last one gives the outcome, and each of the others defines a category.
@@ -11,7 +12,7 @@ import ./decision_table { Column, Table, TableError }
 // The tables alone can't tell a specified case from an inferred one, so the original is kept too.
 pub type Chain { pub readonly original: Table, pub readonly tables: List<Table> }
   // The tables give each specified case its outcome.
-  claim reproduces(@tables, @original)
+  claim keeps_outcomes(@tables, @original)
   // They never have more cells than the original, and have fewer if it was split at all.
   claim @tables.sum(link => cell_count(link)) <= cell_count(@original)
   claim @tables.size == 1 or @tables.sum(link => cell_count(link)) < cell_count(@original)
@@ -51,7 +52,7 @@ pub fn Chain.answer(self, values: [Text]) -> Answer fails TableError {
   }
 
   claim if succeeds and not @original.rows.has(values) {
-    match follow(@tables, @original, values) {
+    match outcome_for(@tables, @original, values) {
       some(outcome) => result == :inferred(outcome)
       none => result == :unanswered
     }
@@ -120,26 +121,12 @@ fn can_stand_in(tables: [Table], original: Table) -> Bool {
 
 spec fn cell_count(link: Table) -> Int { link.rows.size * link.inputs.size + link.rows.size }
 
+spec fn keeps_outcomes(tables: [Table], original: Table) -> Bool {
+  every values, outcome in original.rows { outcome_for(tables, original, values) == outcome }
+}
+
 fn reproduces(tables: [Table], original: Table) -> Bool {
-  every values, outcome in original.rows { follow(tables, original, values) == outcome }
-}
+  claim result == keeps_outcomes(tables, original)
 
-fn follow(tables: [Table], original: Table, values: [Text]) -> Text? {
-  known = try look_up(tables, original, values)
-  try known.get(original.output.name)
-}
-
-// Looks a case up in each table in turn, as a reader would, and returns the value of each column.
-// It's none if a table has no row for the case.
-fn look_up(tables: [Table], original: Table, values: [Text]) -> Map<Str, Str>? {
-  var known = Map<Str, Str>()
-  for at, column in original.inputs { known[column.name] = try values.get(at) }
-
-  for link in tables {
-    var key = List<Text>()
-    for column in link.inputs { key.push(try known.get(column.name)) }
-    known[link.output.name] = try link.rows.get(key)
-  }
-
-  known
+  original.rows.all((values, outcome) => follow(tables, original, values) == outcome)
 }

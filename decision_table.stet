@@ -9,6 +9,15 @@ pub type Table {
   pub readonly output: Column,
   pub readonly rows: Map<List<Text>, Text>,
 }
+  // A name means one column.
+  claim @inputs.all_distinct(column => column.name)
+  claim every column in @inputs { column.name != @output.name }
+  // A row has a value for each column, and the column lists that value.
+  claim every values, outcome in @rows { is_case(@inputs, values) and @output.values.has(outcome) }
+
+pub spec fn is_case(inputs: [Column], values: [Text]) -> Bool {
+  values.size == inputs.size and every at, column in inputs { column.values.has(values[at]) }
+}
 
 pub type TableError =
   | repeated_column(Text)
@@ -83,31 +92,35 @@ pub fn Table.has_column(self, name: Str) -> Bool {
   @output.name == name or @inputs.any(column => column.name == name)
 }
 
-// The caller sees to it that no column has the new name.
 internal fn Table.with_column_renamed(self, from: Str, to: Str) -> Table {
-  var renamed = copy self
-  for edit column in renamed.inputs {
-    if column.name == from { column.name = to }
-  }
+  proved require not @has_column(to)
 
-  if renamed.output.name == from { renamed.output.name = to }
-  renamed
+  Table {
+    inputs: @inputs.map(column => column.renamed(from, to)),
+    output: @output.renamed(from, to),
+    rows: @rows,
+  }
+}
+
+fn Column.renamed(self, from: Str, to: Str) -> Column {
+  Column { name: if @name == from { to } else { @name }, values: @values }
 }
 
 // The caller sees to it that the column doesn't have the new value.
 internal fn Table.with_value_renamed(self, column_name: Str, from: Str, to: Str) -> Table {
   renaming = Renaming { column_name, from, to }
+  inputs = @inputs.map(column => renaming.of_column(column))
+  output = renaming.of_column(@output)
   var rows = Map<List<Text>, Text>()
   for values, outcome in @rows {
+    invariant every key, value in rows { is_case(inputs, key) and output.values.has(value) }
+
     key = List.filled_by(values.size, at => renaming.of_value(@inputs[at], values[at]))
+    prove is_case(inputs, key)
     rows[key] = renaming.of_value(@output, outcome)
   }
 
-  Table {
-    inputs: @inputs.map(column => renaming.of_column(column)),
-    output: renaming.of_column(@output),
-    rows,
-  }
+  Table { inputs, output, rows }
 }
 
 type Renaming { column_name: Str, from: Str, to: Str }
@@ -117,6 +130,9 @@ fn Renaming.of_value(self, column: Column, value: Str) -> Text {
 }
 
 fn Renaming.of_column(self, column: Column) -> Column {
+  claim result.name == column.name
+  claim every value in column.values { result.values.has(@of_value(column, value)) }
+
   Column { name: column.name, values: Set.of(column.values.map(value => @of_value(column, value))) }
 }
 

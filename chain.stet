@@ -5,12 +5,15 @@ part report
 import unicode
 import ./decision_table { Column, Table, TableError }
 import ./lookup { follow, look_up, outcome_for }
+import ./shape { is_tree }
 
 // Each of `tables` reads inputs of the original, or the outputs of earlier tables, by name. The
 // last one gives the outcome, and each of the others defines a category.
 //
 // The tables alone can't tell a specified case from an inferred one, so the original is kept too.
 pub type Chain { pub readonly original: Table, pub readonly tables: List<Table> }
+  // No two columns of a table depend on the same input.
+  claim is_tree(@tables, @original)
   // The tables give each specified case its outcome.
   claim keeps_outcomes(@tables, @original)
   // They never have more cells than the original, and have fewer if it was split at all.
@@ -116,7 +119,7 @@ fn Chain.replace_tables(edit self, take renamed: List<Table>) {
 fn can_stand_in(tables: [Table], original: Table) -> Bool {
   cells = tables.sum(link => link.cells())
   is_small_enough = cells < original.cells() or (cells == original.cells() and tables.size == 1)
-  is_small_enough and reproduces(tables, original)
+  is_small_enough and is_tree(tables, original) and reproduces(tables, original)
 }
 
 spec fn cell_count(link: Table) -> Int { link.rows.size * link.inputs.size + link.rows.size }

@@ -57,6 +57,17 @@ test "the check rejects tables that change or lose an outcome" {
   expect Chain.checked(outings(), []) is none
 }
 
+// These give every outcome in fewer cells, but the marks would count each sky twice.
+test "the check rejects tables that read an input twice" {
+  var twice = Table(["weather", "sky", "time"], "plan")
+  for values, outcome in outings().rows {
+    twice.add([weather().rows[values[..1]], values[0], values[2]], outcome)
+  }
+
+  expect reproduces([weather(), twice], outings()) and weather().cells() + twice.cells() < 80
+  expect Chain.checked(outings(), [weather(), twice]) is none
+}
+
 test "the check rejects a split that saves nothing" {
   original = table_of(["sky plan", "sun walk", "rain read", "snow read"])
   expect Chain.checked(original, [original]) is not none

@@ -88,9 +88,9 @@ pub fn Table.mention(edit self, values: [Text]) fails TableError {
 // The size of the table as it's written down, without its header.
 pub fn Table.cells(self) -> Int { @rows.size * (@inputs.size + 1) }
 
-pub fn Table.has_column(self, name: Str) -> Bool {
-  @output.name == name or @inputs.any(column => column.name == name)
-}
+pub fn Table.has_column(self, name: Str) -> Bool { @output.name == name or @reads(name) }
+
+internal fn Table.reads(self, name: Str) -> Bool { @inputs.any(column => column.name == name) }
 
 internal fn Table.with_column_renamed(self, from: Str, to: Str) -> Table {
   proved require not @has_column(to)

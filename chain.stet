@@ -1,10 +1,10 @@
 // Linked tables that stand in for one original table.
 
-part report
+part report, proofs/naming
 
 import unicode
-import ./decision_table { Column, Table, TableError }
-import ./lookup { follow, look_up, outcome_for }
+import ./decision_table { Column, Table, TableError, has_column_renamed, is_case }
+import ./lookup { column_value, follow, look_up, outcome_for }
 import ./shape { is_tree }
 
 // Each of `tables` reads inputs of the original, or the outputs of earlier tables, by name. The
@@ -61,11 +61,8 @@ pub fn Chain.answer(self, values: [Text]) -> Answer fails TableError {
     }
   }
 
-  // A case is only refused if it's malformed.
-  claim if values.size == @original.inputs.size
-      and every at, column in @original.inputs { column.values.has(values[at]) } {
-    succeeds
-  }
+  // A case is refused exactly when it's malformed.
+  claim succeeds == is_case(@original.inputs, values)
 
   is_specified = @original.rows.has(values)
   if not is_specified { @original.check_case(values) }
@@ -84,11 +81,28 @@ pub fn Chain.cells(self) -> Int {
 pub fn Chain.name_category(edit self, category: Str, name: Str) fails NameError {
   claim identical(@original, old @original)
   claim if fails { identical(self, old self) }
+  claim answers_alike(self, old self)
+
+  // It's only refused for a reason, and otherwise it changes that name and nothing else.
+  claim succeeds
+    == ((old self).has_category(category) and (name == category or not (old self).has_column(name)))
+  claim @tables.size == old @tables.size
+  claim if succeeds {
+    every at, link in old @tables { has_column_renamed(@tables[at], link, category, name) }
+  }
 
   _ = @category(category)
   if name == category { return }
-  if @original.has_column(name) or @tables.any(link => link.has_column(name)) { fail :taken(name) }
-  @replace_tables(@tables.map(link => link.with_column_renamed(category, name)))
+  if @has_column(name) { fail :taken(name) }
+
+  renamed = @tables.map(link => link.with_column_renamed(category, name))
+  prove every values: List<Text> {
+    outcome_for(renamed, @original, values) == outcome_for(@tables, @original, values)
+  } by {
+    column_name_keeps_outcome(renamed, @tables, @original, values, category, name)
+  }
+
+  @replace_tables(renamed)
 }
 
 // Renames one value of a category, such as "#1" to "low", in each table that has it.
@@ -103,6 +117,21 @@ pub fn Chain.name_value(edit self, category: Str, label: Str, name: Str) fails N
   // Two values with one name would be merged, though they lead to different outcomes.
   if labels.has(name) { fail :taken(name) }
   @replace_tables(@tables.map(link => link.with_value_renamed(category, label, name)))
+}
+
+// Whether two chains give the same answer to every case, be it specified, inferred or unanswered.
+spec fn answers_alike(a: Chain, b: Chain) -> Bool {
+  identical(a.original, b.original) and every values: List<Text> {
+    outcome_for(a.tables, a.original, values) == outcome_for(b.tables, b.original, values)
+  }
+}
+
+spec fn Chain.has_category(self, name: Str) -> Bool {
+  any at in 0..@tables.size - 1 { @tables[at].output.name == name }
+}
+
+fn Chain.has_column(self, name: Str) -> Bool {
+  @original.has_column(name) or @tables.any(link => link.has_column(name))
 }
 
 fn Chain.category(self, name: Str) -> Column fails NameError {

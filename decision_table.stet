@@ -94,12 +94,26 @@ internal fn Table.reads(self, name: Str) -> Bool { @inputs.any(column => column.
 
 internal fn Table.with_column_renamed(self, from: Str, to: Str) -> Table {
   proved require not @has_column(to)
+  claim has_column_renamed(result, self, from, to)
 
   Table {
     inputs: @inputs.map(column => column.renamed(from, to)),
     output: @output.renamed(from, to),
     rows: @rows,
   }
+}
+
+// Whether `after` is `before`, but for the name of one column.
+pub spec fn has_column_renamed(after: Table, before: Table, from: Str, to: Str) -> Bool {
+  identical(after.rows, before.rows)
+    and after.inputs.size == before.inputs.size
+    and is_renamed(after.output, before.output, from, to)
+    and every at, column in before.inputs { is_renamed(after.inputs[at], column, from, to) }
+}
+
+spec fn is_renamed(after: Column, before: Column, from: Str, to: Str) -> Bool {
+  after.name == (if before.name == from { to } else { before.name })
+    and identical(after.values, before.values)
 }
 
 fn Column.renamed(self, from: Str, to: Str) -> Column {

@@ -3,7 +3,9 @@
 part report, proofs/naming
 
 import unicode
-import ./decision_table { Column, Table, TableError, has_column_renamed, is_case }
+import ./decision_table {
+  Column, Renaming, Table, TableError, has_column_renamed, has_value_renamed, is_case,
+}
 import ./lookup { column_value, follow, look_up, outcome_for }
 import ./shape { is_tree }
 
@@ -109,6 +111,24 @@ pub fn Chain.name_category(edit self, category: Str, name: Str) fails NameError 
 pub fn Chain.name_value(edit self, category: Str, label: Str, name: Str) fails NameError {
   claim identical(@original, old @original)
   claim if fails { identical(self, old self) }
+  claim answers_alike(self, old self)
+
+  // It's only refused for a reason, and otherwise it changes that name and nothing else.
+  claim succeeds == (old @tables)[..old @tables.size - 1].any(
+    link => link.output.name == category
+      and link.output.values.has(label)
+      and (name == label or not link.output.values.has(name))
+  )
+  claim @tables.size == old @tables.size
+  claim if succeeds {
+    every at, link in old @tables {
+      has_value_renamed(@tables[at], link, Renaming {
+        column_name: category,
+        from: label,
+        to: name,
+      })
+    }
+  }
 
   labels = @category(category).values
   if not labels.has(label) { fail :no_label(category, label) }
@@ -116,7 +136,17 @@ pub fn Chain.name_value(edit self, category: Str, label: Str, name: Str) fails N
 
   // Two values with one name would be merged, though they lead to different outcomes.
   if labels.has(name) { fail :taken(name) }
-  @replace_tables(@tables.map(link => link.with_value_renamed(category, label, name)))
+
+  renaming = Renaming { column_name: category, from: label, to: name }
+  proof free_in_every_table(@tables, @original, renaming)
+  renamed = @tables.map(link => link.with_value_renamed(renaming))
+  prove every values: List<Text> {
+    outcome_for(renamed, @original, values) == outcome_for(@tables, @original, values)
+  } by {
+    value_name_keeps_outcome(renamed, @tables, @original, values, renaming)
+  }
+
+  @replace_tables(renamed)
 }
 
 // Whether two chains give the same answer to every case, be it specified, inferred or unanswered.

@@ -120,34 +120,88 @@ fn Column.renamed(self, from: Str, to: Str) -> Column {
   Column { name: if @name == from { to } else { @name }, values: @values }
 }
 
-// The caller sees to it that the column doesn't have the new value.
-internal fn Table.with_value_renamed(self, column_name: Str, from: Str, to: Str) -> Table {
-  renaming = Renaming { column_name, from, to }
+// Gives one value of the column called `column_name` another name.
+pub data Renaming { column_name: Str, from: Str, to: Str }
+
+internal fn Table.with_value_renamed(self, renaming: Renaming) -> Table {
+  proved require renaming.is_free_in(self)
+  claim has_value_renamed(result, self, renaming)
+
   inputs = @inputs.map(column => renaming.of_column(column))
   output = renaming.of_column(@output)
   var rows = Map<List<Text>, Text>()
-  for values, outcome in @rows {
+  for row in 0..@rows.size {
     invariant every key, value in rows { is_case(inputs, key) and output.values.has(value) }
+    invariant rows.size == row
+    invariant every at in 0..row { has_row_renamed(rows, self, at, renaming) }
 
-    key = List.filled_by(values.size, at => renaming.of_value(@inputs[at], values[at]))
+    values = @rows.key_at(row)
+    key = List.filled_by(values.size, at => renaming.of_value(@inputs[at].name, values[at]))
+    prove is_case(@inputs, values)
     prove is_case(inputs, key)
-    rows[key] = renaming.of_value(@output, outcome)
+    prove every at in 0..row { rows.key_at(at) != key } by {
+      prove is_case(@inputs, @rows.key_at(at))
+      prove has_row_renamed(rows, self, at, renaming)
+      prove @rows.key_at(at) != values
+      prove if rows.key_at(at) == key {
+        every i in 0..values.size { @rows.key_at(at)[i] == values[i] }
+      }
+    }
+
+    prove not rows.has(key)
+    rows[key] = renaming.of_value(@output.name, @rows.value_at(row))
   }
 
   Table { inputs, output, rows }
 }
 
-type Renaming { column_name: Str, from: Str, to: Str }
+// Whether the column doesn't have the new name yet. If it did, two values would be merged.
+pub spec fn Renaming.is_free_in(self, link: Table) -> Bool {
+  (link.output.name != @column_name or not link.output.values.has(@to))
+    and every column in link.inputs { column.name != @column_name or not column.values.has(@to) }
+}
 
-fn Renaming.of_value(self, column: Column, value: Str) -> Text {
-  if column.name == @column_name and value == @from { @to } else { value }
+// Whether `after` has the columns and rows of `before`, but for the name of one value.
+pub spec fn has_value_renamed(after: Table, before: Table, renaming: Renaming) -> Bool {
+  after.output.name == before.output.name
+    and after.inputs.size == before.inputs.size
+    and (every at, column in before.inputs { after.inputs[at].name == column.name })
+    and after.rows.size == before.rows.size
+    and every row in 0..before.rows.size { has_row_renamed(after.rows, before, row, renaming) }
+}
+
+pub spec fn has_row_renamed(
+  rows: Map<List<Text>, Text>,
+  before: Table,
+  row: Int,
+  renaming: Renaming,
+) -> Bool {
+  0 <= row < min(rows.size, before.rows.size)
+    and rows.value_at(row) == renaming.applied(before.output.name, before.rows.value_at(row))
+    and rows.key_at(row).size == before.inputs.size
+    and every at, column in before.inputs {
+      rows.key_at(row)[at] == renaming.applied(column.name, before.rows.key_at(row)[at])
+    }
+}
+
+pub spec fn Renaming.applied(self, column_name: Str, value: Str) -> Str {
+  if column_name == @column_name and value == @from { @to } else { value }
+}
+
+fn Renaming.of_value(self, column_name: Str, value: Str) -> Text {
+  claim result == @applied(column_name, value)
+
+  if column_name == @column_name and value == @from { @to } else { value }
 }
 
 fn Renaming.of_column(self, column: Column) -> Column {
   claim result.name == column.name
-  claim every value in column.values { result.values.has(@of_value(column, value)) }
+  claim every value in column.values { result.values.has(@applied(column.name, value)) }
 
-  Column { name: column.name, values: Set.of(column.values.map(value => @of_value(column, value))) }
+  Column {
+    name: column.name,
+    values: Set.of(column.values.map(value => @of_value(column.name, value))),
+  }
 }
 
 // Fails unless there is one value for each input, and the table has heard of each.

@@ -25,11 +25,11 @@ pub spec fn column_value(
   link.rows.value_at(try matching_row(link, wanted))
 }
 
-spec fn matching_row(link: Table, wanted: [Text?]) -> Int? {
+pub spec fn matching_row(link: Table, wanted: [Text?]) -> Int? {
   link.rows.entry_list().find_where(row => is_match(row.key, wanted))
 }
 
-spec fn is_match(key: [Text], wanted: [Text?]) -> Bool {
+pub spec fn is_match(key: [Text], wanted: [Text?]) -> Bool {
   key.size == wanted.size and every at, value in key { wanted[at] == value }
 }
 

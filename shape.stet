@@ -21,17 +21,22 @@ fn has_new_outputs(tables: [Table], original: Table) -> Bool {
 
 fn reads_earlier_columns(tables: [Table], original: Table) -> Bool {
   every at, link in tables {
-    link.inputs.all(column => {
-      original.inputs.any(input => supplies(input, column))
-        or any earlier in 0..at { supplies(tables[earlier].output, column) }
-    })
+    every position in 0..link.inputs.size {
+      has_source(tables, at, original, link.inputs[position])
+    }
   }
+}
+
+// Whether an input, or one of the first `count` tables, supplies the column.
+pub fn has_source(tables: [Table], count: Int, original: Table, column: Column) -> Bool {
+  original.inputs.any(input => supplies(input, column))
+    or any earlier in 0..count { supplies(tables[earlier].output, column) }
 }
 
 // A row for a value that its source doesn't have would be counted, though no case reaches it. And
 // cases would start to reach it if another value were given that name.
-fn supplies(source: Column, column: Column) -> Bool {
-  source.name == column.name and column.values.all(value => source.values.has(value))
+pub fn supplies(source: Column, column: Column) -> Bool {
+  source.name == column.name and source.values.has_all(column.values)
 }
 
 // Table sees to it that one table doesn't read a column twice.

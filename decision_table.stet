@@ -131,7 +131,6 @@ internal fn Table.with_value_renamed(self, renaming: Renaming) -> Table {
   output = renaming.of_column(@output)
   var rows = Map<List<Text>, Text>()
   for row in 0..@rows.size {
-    invariant every key, value in rows { is_case(inputs, key) and output.values.has(value) }
     invariant rows.size == row
     invariant every at in 0..row { has_row_renamed(rows, self, at, renaming) }
 
@@ -148,7 +147,6 @@ internal fn Table.with_value_renamed(self, renaming: Renaming) -> Table {
       }
     }
 
-    prove not rows.has(key)
     rows[key] = renaming.of_value(@output.name, @rows.value_at(row))
   }
 

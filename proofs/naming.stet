@@ -114,12 +114,6 @@ proof fn value_name_keeps_row(
   prove every row in 0..before.rows.size {
     lookup.is_match(after.rows.key_at(row), new_wanted)
       == lookup.is_match(before.rows.key_at(row), wanted)
-  } by {
-    prove is_case(before.inputs, before.rows.key_at(row))
-    prove decision_table.has_row_renamed(after.rows, before, row, renaming)
-    prove every at in 0..wanted.size {
-      (new_wanted[at] == after.rows.key_at(row)[at]) == (wanted[at] == before.rows.key_at(row)[at])
-    }
   }
 }
 

@@ -1,6 +1,6 @@
 // Linked tables that stand in for one original table.
 
-part report, proofs/naming
+part report, savings, proofs/naming
 
 import unicode
 import ./decision_table {

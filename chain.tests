@@ -79,6 +79,30 @@ test "the check rejects a split that saves nothing" {
   expect Chain.checked(empty, [table_of(["sky weather"]), table_of(["weather plan"])]) is none
 }
 
+test "a split is judged by what it saves itself, whatever the total is" {
+  // Leaving the wind out saves 50 cells, and the weather only saves 3 more.
+  chain = chained_outings()
+  expect chain.savings() == [3]
+  expect chain.check_savings(3) and not chain.check_savings(4)
+}
+
+test "a split that adds cells is found, though it only feeds a category" {
+  clouds = table_of(["sky clouds", "sun none", "rain gray", "snow white"])
+  by_clouds = table_of(["clouds weather", "none dry", "gray wet", "white wet"])
+  chain =
+    Chain.checked(outings(), [clouds, by_clouds, plans("walk")]) else panic("the total is less")
+  expect chain.savings() == [-6, 3]
+  expect not chain.check_savings(1)
+}
+
+test "leaving an input out has to save as many cells as a split" {
+  var windless = Table(["sky", "time"], "plan")
+  for values, outcome in outings().rows { windless.add([values[0], values[2]], outcome) }
+
+  chain = Chain.checked(outings(), [windless]) else panic("the wind doesn't matter")
+  expect chain.check_savings(50) and not chain.check_savings(51)
+}
+
 test "a category and its values are renamed in both tables" {
   var chain = chained_outings()
   chain.name_category("weather", "outlook")

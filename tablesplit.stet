@@ -29,6 +29,7 @@ pub type Positive = Int where it >= 1
 // to name. If none is kept, the chain has one table.
 pub fn split(original: Table, max_group_size: Positive = 3, min_saving: Positive = 1) -> Chain {
   claim identical(result.original, original)
+  claim result.saves_at_least(min_saving)
 
   whole = numbering.to_node(original)
   found = search.split_looking_ahead(whole, max_group_size)
@@ -36,8 +37,10 @@ pub fn split(original: Table, max_group_size: Positive = 3, min_saving: Positive
 
   // Undoing a split can add cells, so what's left may no longer be worth having.
   root = if whole.total_cells() - kept.total_cells() >= min_saving { kept } else { whole }
-  Chain.checked(original, numbering.to_tables(root, original))
+  linked = Chain.checked(original, numbering.to_tables(root, original))
     else panic("the search keeps every outcome, and only makes splits that save cells")
+  if not linked.check_savings(min_saving) { panic("a split that saves too few cells is undone") }
+  linked
 }
 
 // Reads a table whose first row names the columns, and whose last column is the outcome. A row with

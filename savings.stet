@@ -80,7 +80,7 @@ fn Chain.count_distinct_rows(self, groups: [List<Text>]) -> List<Int> {
   claim result.size == groups.size
   claim every at, names in groups { result[at] == @distinct_rows(names, @original.rows.size) }
 
-  var seen = List.filled(groups.size, Set<List<Text?>>())
+  var seen = List.filled(groups.size, Set<List<Str?>>())
   for case in 0..@original.rows.size {
     invariant seen.size == groups.size
     invariant every at, names in groups { @has_rows(seen[at], names, case) }
@@ -93,7 +93,7 @@ fn Chain.count_distinct_rows(self, groups: [List<Text>]) -> List<Int> {
         @has_rows(seen[other], groups[other], if other < at { case + 1 } else { case })
       }
 
-      row: List<Text?> = names.map(name => known.get(name).map(value => "{value}"))
+      row = names.map(name => known.get(name))
       prove row == @row_in(names, case)
       prove @has_rows(seen[at], names, case)
       seen[at].add(row)
@@ -105,8 +105,8 @@ fn Chain.count_distinct_rows(self, groups: [List<Text>]) -> List<Int> {
 }
 
 // Whether `rows` holds the rows that these columns have in the first `count` specified cases.
-spec fn Chain.has_rows(self, rows: Set<List<Text?>>, names: [Text], count: Int) -> Bool {
-  rows.size == @distinct_rows(names, count) and every row: List<Text?> {
+spec fn Chain.has_rows(self, rows: Set<List<Str?>>, names: [Text], count: Int) -> Bool {
+  rows.size == @distinct_rows(names, count) and every row: List<Str?> {
     rows.has(row) == any case in 0..count { @row_in(names, case) == row }
   }
 }

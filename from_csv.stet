@@ -1,5 +1,7 @@
 // Reads a decision table from CSV.
 
+part proofs/csv_rows
+
 import csv
 import ./decision_table { Table, TableError }
 
@@ -21,25 +23,51 @@ CsvError is Shown {
 }
 
 pub fn read_csv(text: Str, separator: csv.Separator) -> Table fails CsvError {
+  claim if succeeds { matches_text(result, text, separator) }
+
   var reader = csv.reader(text, separator)
+  spec all = unread_rows(reader)
   header = next_row(edit reader) else fail CsvError { line: 1, problem: :no_header }
   last = header.size - 1
   var decisions = Table(header[..last], header[last]) catch cause {
     fail CsvError { line: reader.line, problem: :refused(cause) }
   }
 
-  while next_row(edit reader) is some(row) {
+  spec var done = 1
+  loop {
+    invariant not reader.is_exact() and 1 <= done <= all.size and unread_rows(reader) == all[done..]
+    invariant has_just_rows(decisions, all[1..done])
+
+    row = next_row(edit reader) else return decisions
+    spec before = decisions
     if add_row(edit decisions, row) is some(problem) {
       fail CsvError { line: reader.line, problem }
     }
-  }
 
-  decisions
+    prove has_cells(row, all[done])
+    proof row_is_kept(decisions, before, all[1..done], all[done], row)
+    prove all[1..done + 1] == all[1..done] + [all[done]]
+    spec done += 1
+  }
 }
 
 // Cells are trimmed, since a stray space would otherwise make a value that looks like another.
 fn next_row(edit reader: csv.Reader) -> List<Text>? fails CsvError {
+  proved require not reader.is_exact()
+  claim not reader.is_exact()
+  claim if succeeds {
+    match result {
+      some(row) => unread_rows(old reader).size > 0
+        and has_cells(row, unread_rows(old reader)[0])
+        and unread_rows(reader) == unread_rows(old reader)[1..]
+      none => unread_rows(old reader).size == 0
+    }
+  }
+
   loop {
+    invariant not reader.is_exact() and unread_rows(reader) == unread_rows(old reader)
+
+    spec records = csv.table_of(reader.remaining(), reader.separator_byte())
     has_row = reader.next() catch cause {
       fail CsvError { line: cause.line, problem: :syntax(cause.kind) }
     }
@@ -48,11 +76,16 @@ fn next_row(edit reader: csv.Reader) -> List<Text>? fails CsvError {
 
     // A spreadsheet writes an empty line as a row of empty cells.
     row = reader.row.map(cell => "{cell.trim()}")
+    prove records.size > 0 and has_cells(reader.row, records[0])
+    prove records[1..] == csv.table_of(reader.remaining(), reader.separator_byte())
+    prove has_cells(row, records[0].map(cell => cell.trim()))
     if row.any(cell => not cell.is_empty()) { return row }
   }
 }
 
 fn add_row(edit decisions: Table, row: [Text]) -> CsvProblem? {
+  claim if result is none { is_added(decisions, old decisions, row) }
+
   last = decisions.inputs.size
   if row.size != last + 1 { return :refused(:wrong_value_count(last + 1, row.size)) }
 
@@ -70,4 +103,39 @@ fn add_row(edit decisions: Table, row: [Text]) -> CsvProblem? {
   }
 
   none
+}
+
+// Whether a table has each case that the text specifies, with its outcome, and no other case. So
+// no table matches a text that gives one case two outcomes.
+pub spec fn matches_text(decisions: Table, text: Str, separator: u8) -> Bool {
+  rows = filled_rows(csv.table_of(csv.without_bom(text, true), separator))
+  rows.size > 0 and has_just_rows(decisions, rows[1..])
+}
+
+// The rows that aren't empty, with their cells trimmed.
+spec fn filled_rows(rows: [List<List<u8>>]) -> List<List<List<u8>>> {
+  first = rows.first() else return []
+  trimmed = first.map(cell => cell.trim())
+  if trimmed.all(cell => cell.size == 0) {
+    filled_rows(rows[1..])
+  } else {
+    [trimmed] + filled_rows(rows[1..])
+  }
+}
+
+spec fn has_just_rows(decisions: Table, rows: [List<List<u8>>]) -> Bool {
+  (every row in rows {
+    not has_outcome(row) or any values, outcome in decisions.rows { spells(row, values, outcome) }
+  })
+    and every values, outcome in decisions.rows {
+      any row in rows { has_outcome(row) and spells(row, values, outcome) }
+    }
+}
+
+spec fn has_outcome(row: [List<u8>]) -> Bool { row.size > 0 and row[row.size - 1].size > 0 }
+
+spec fn spells(row: [List<u8>], values: [Text], outcome: Str) -> Bool {
+  row.size == values.size + 1
+    and row[values.size] == outcome.bytes
+    and every at, value in values { row[at] == value.bytes }
 }

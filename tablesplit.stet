@@ -46,5 +46,7 @@ pub fn split(original: Table, max_group_size: Positive = 3, min_saving: Positive
 // Reads a table whose first row names the columns, and whose last column is the outcome. A row with
 // a blank outcome specifies nothing.
 pub fn read_csv(text: Str, separator: csv.Separator = ',') -> Table fails CsvError {
+  claim if succeeds { from_csv.matches_text(result, text, separator) }
+
   from_csv.read_csv(text, separator)
 }

@@ -36,6 +36,8 @@ pub fn read_csv(text: Str, separator: csv.Separator) -> Table fails CsvError {
   spec var done = 1
   loop {
     invariant not reader.is_exact() and 1 <= done <= all.size and unread_rows(reader) == all[done..]
+
+    // This is the claim, for the rows that have been read.
     invariant has_just_rows(decisions, all[1..done])
 
     row = next_row(edit reader) else return decisions
@@ -44,9 +46,7 @@ pub fn read_csv(text: Str, separator: csv.Separator) -> Table fails CsvError {
       fail CsvError { line: reader.line, problem }
     }
 
-    prove has_cells(row, all[done])
     proof row_is_kept(decisions, before, all[1..done], all[done], row)
-    prove all[1..done + 1] == all[1..done] + [all[done]]
     spec done += 1
   }
 }

@@ -88,7 +88,6 @@ fn Chain.count_distinct_rows(self, groups: [List<Text>]) -> List<Int> {
     known = look_up(@tables, @original, @original.rows.key_at(case))
       else panic("every specified case reaches a row")
     for at, names in groups {
-      invariant seen.size == groups.size
       invariant every other in 0..groups.size {
         @has_rows(seen[other], groups[other], if other < at { case + 1 } else { case })
       }

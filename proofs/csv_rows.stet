@@ -32,11 +32,5 @@ proof fn row_is_kept(
   require has_just_rows(before, rows), has_cells(row, cells), is_added(after, before, row)
   claim has_just_rows(after, rows + [cells])
 
-  last = row.size - 1
-  prove has_outcome(cells) == (row[last].size > 0)
-  prove spells(cells, row[..last], row[last])
   prove every values, outcome in before.rows { after.rows.get(values) == outcome }
-  prove every values, outcome in after.rows {
-    before.rows.get(values) == outcome or (has_outcome(cells) and spells(cells, values, outcome))
-  }
 }

@@ -1,12 +1,13 @@
 // Linked tables that stand in for one original table.
 
-part report, savings, proofs/naming
+part report, savings, proofs/marks, proofs/naming
 
 import unicode
 import ./decision_table {
   Column, Renaming, Table, TableError, has_column_renamed, has_value_renamed, is_case,
 }
 import ./lookup { column_value, follow, look_up, outcome_for }
+import ./proofs/radix
 import ./shape { is_tree }
 
 // Each of `tables` reads inputs of the original, or the outputs of earlier tables, by name. The

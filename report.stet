@@ -56,38 +56,147 @@ fn Chain.unused_mark(self) -> Text {
 // The inputs of the original that no table reads, because the specified outcomes can be told
 // without them.
 pub fn Chain.unused_inputs(self) -> List<Column> {
-  @original.inputs.filter(column => not @tables.any(link => link.has_column(column.name)))
+  @original.inputs.filter(column => @is_unused(column))
+}
+
+fn Chain.is_unused(self, input: Column) -> Bool {
+  not @tables.any(link => link.has_column(input.name))
 }
 
 // The keys of the last table's rows that answer at least one unspecified case. Each of those rows
 // answers a specified case too, so ask `answer` about any one case.
 pub fn Chain.inferring_rows(self) -> Set<List<Text>> {
+  // No inferred answer comes from a row that's left out.
+  claim every values: List<Text> {
+    if is_case(@original.inputs, values)
+        and not @original.rows.has(values)
+        and outcome_for(@tables, @original, values) is not none {
+      any key in result { @reaches(values, key) }
+    }
+  }
+
+  last = @tables[@tables.size - 1]
+  specified = @count_specified()
+  counts = @count_ways()
+  unused_cases = @count_unused_cases()
+  var inferring = Set<List<Text>>()
+  for row in 0..last.rows.size {
+    invariant every at in 0..row {
+      inferring.has(last.rows.key_at(at)) or not @has_gap(last.rows.key_at(at))
+    }
+
+    key = last.rows.key_at(row)
+    ways = counts.reaching(last, key)
+    proof last_row_is_covered(self, counts, key)
+    proof product_is_covered(
+      ways,
+      unused_cases,
+      radix.product(@ways_by_column(@tables.size - 1, key)),
+      radix.product(@unused_sizes()),
+    )
+    if ways.saturating_mul(unused_cases) > (specified.get(key) else 0) { inferring.add(key) }
+  }
+
+  prove every values: List<Text> {
+    if is_case(@original.inputs, values)
+        and not @original.rows.has(values)
+        and outcome_for(@tables, @original, values) is not none {
+      any key in inferring { @reaches(values, key) }
+    }
+  } by {
+    row = lookup.matching_row(last, @wanted(@tables.size - 1, values)) else 0
+    prove lookup.matching_row(last, @wanted(@tables.size - 1, values)) == row
+    a_guess_leaves_a_gap(self, last.rows.key_at(row), values)
+    prove inferring.has(last.rows.key_at(row))
+  }
+
+  inferring
+}
+
+// Whether a case leads to the last table's row that has this key.
+spec fn Chain.reaches(self, values: [Text], key: [Text]) -> Bool {
+  lookup.is_match(key, @wanted(@tables.size - 1, values))
+}
+
+// The values that a case gives the inputs of table `at`.
+spec fn Chain.wanted(self, at: Int, values: [Text]) -> [Text?] {
+  link = @tables.get(at) else return []
+  link.inputs.map(column => column_value(@tables, at, @original, values, column.name))
+}
+
+// How many specified cases reach each row of the last table.
+fn Chain.count_specified(self) -> Map<List<Text>, Int> {
+  claim every key: List<Text> {
+    (result.get(key) else 0) == @specified_cases(key, @original.rows.size).size
+  }
+
   last = @tables[@tables.size - 1]
   var specified = Map<List<Text>, Int>()
-  for values, _ in @original.rows {
+  for case in 0..@original.rows.size {
+    invariant every key: List<Text> {
+      (specified.get(key) else 0) == @specified_cases(key, case).size
+    }
+
+    values = @original.rows.key_at(case)
     known = look_up(@tables, @original, values) else panic("every specified case reaches a row")
-    specified.increment(last.inputs.map(column => known[column.name]))
+    reached: List<Text> = last.inputs.map(column => known[column.name])
+    prove @reaches(values, reached)
+    prove every key: List<Text> { @reaches(values, key) == (key == reached) }
+    specified.increment(reached)
   }
 
-  // There can be too many cases to list, so those that reach each row are only counted.
-  var counts = CaseCounts {}
-  for link in @tables {
-    for values, outcome in link.rows { counts.add_row(link, values, outcome) }
+  specified
+}
+
+// How many combinations there are of the inputs that no table reads.
+fn Chain.count_unused_cases(self) -> Int {
+  claim covers(result, radix.product(@unused_sizes()))
+
+  var count = 1
+  for at, column in @original.inputs {
+    invariant covers(count, radix.product(@unused_sizes()[..at]))
+
+    proof product_is_covered(
+      count,
+      column.values.size,
+      radix.product(@unused_sizes()[..at]),
+      column.values.size,
+    )
+    prove radix.product(@unused_sizes()[..at + 1])
+      == radix.product(@unused_sizes()[..at]) * @unused_sizes()[at]
+    if @is_unused(column) { count = count.saturating_mul(column.values.size) }
   }
 
-  var unused_cases = 1
-  for column in @unused_inputs() {
-    unused_cases = unused_cases.saturating_mul(column.values.size)
-  }
-
-  Set.of(last.rows.keys().filter(values => {
-    counts.reaching(last, values).saturating_mul(unused_cases) > (specified.get(values) else 0)
-  }))
+  count
 }
 
 // How many combinations of inputs lead to each value of each category. A count stops at the largest
 // Int, since that's already more cases than a table can specify.
 type CaseCounts { by_value: Map<(Text, Text), Int> = Map() }
+  claim every _, count in @by_value { count >= 0 }
+
+// There can be too many cases to list, so they're only counted.
+fn Chain.count_ways(self) -> CaseCounts {
+  claim result.cover(self, @tables.size)
+
+  var counts = CaseCounts {}
+  for at, link in @tables {
+    invariant counts.cover(self, at)
+
+    spec before = counts
+    for row in 0..link.rows.size {
+      invariant counts.same_but_for(before, link.output.name)
+      invariant every value: Text {
+        covers(counts.by_value.get((link.output.name, value)) else 0, @ways_by_rows(at, row, value))
+      }
+
+      proof row_is_covered(self, at, counts, before, link.rows.key_at(row))
+      counts.add_row(link, link.rows.key_at(row), link.rows.value_at(row))
+    }
+  }
+
+  counts
+}
 
 fn CaseCounts.add_row(edit self, link: Table, values: [Text], outcome: Str) {
   added = @reaching(link, values)
@@ -95,11 +204,19 @@ fn CaseCounts.add_row(edit self, link: Table, values: [Text], outcome: Str) {
   count = count.saturating_add(added)
 }
 
-// The counts multiply because no two columns of a table depend on the same input.
+// The counts multiply because no two columns of a table depend on the same input, as Chain claims.
 fn CaseCounts.reaching(self, link: Table, values: [Text]) -> Int {
+  claim covers(result, radix.product(@factors(link, values)))
+
   var count = 1
   for at, column in link.inputs {
-    if @by_value.get((column.name, values[at])) is some(ways) { count = count.saturating_mul(ways) }
+    invariant at <= values.size and covers(count, radix.product(@factors(link, values)[..at]))
+
+    ways = @by_value.get((column.name, values[at])) else 1
+    proof product_is_covered(count, ways, radix.product(@factors(link, values)[..at]), ways)
+    prove radix.product(@factors(link, values)[..at + 1])
+      == radix.product(@factors(link, values)[..at]) * ways
+    count = count.saturating_mul(ways)
   }
 
   count

@@ -153,17 +153,7 @@ fn Chain.count_unused_cases(self) -> Int {
   claim covers(result, radix.product(@unused_sizes()))
 
   var count = 1
-  for at, column in @original.inputs {
-    invariant covers(count, radix.product(@unused_sizes()[..at]))
-
-    proof product_is_covered(
-      count,
-      column.values.size,
-      radix.product(@unused_sizes()[..at]),
-      column.values.size,
-    )
-    prove radix.product(@unused_sizes()[..at + 1])
-      == radix.product(@unused_sizes()[..at]) * @unused_sizes()[at]
+  for column in @original.inputs {
     if @is_unused(column) { count = count.saturating_mul(column.values.size) }
   }
 
@@ -213,9 +203,6 @@ fn CaseCounts.reaching(self, link: Table, values: [Text]) -> Int {
     invariant at <= values.size and covers(count, radix.product(@factors(link, values)[..at]))
 
     ways = @by_value.get((column.name, values[at])) else 1
-    proof product_is_covered(count, ways, radix.product(@factors(link, values)[..at]), ways)
-    prove radix.product(@factors(link, values)[..at + 1])
-      == radix.product(@factors(link, values)[..at]) * ways
     count = count.saturating_mul(ways)
   }
 

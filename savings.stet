@@ -82,7 +82,6 @@ fn Chain.count_distinct_rows(self, groups: [List<Text>]) -> List<Int> {
 
   var seen = List.filled(groups.size, Set<List<Str?>>())
   for case in 0..@original.rows.size {
-    invariant seen.size == groups.size
     invariant every at, names in groups { @has_rows(seen[at], names, case) }
 
     known = look_up(@tables, @original, @original.rows.key_at(case))

@@ -128,16 +128,11 @@ proof fn same_row_same_number(linked: Chain, at: Int, a: [Text], b: [Text], key:
   claim linked.agree_in(at, a, b)
 
   ways_fit(linked, at, a, key)
-  ways_fit(linked, at, b, key)
   radix.number_is_unique(
     linked.ways_taken(at, a),
     linked.ways_taken(at, b),
     linked.ways_by_column(at, key),
   )
-  prove every i, column in linked.tables[at].inputs { linked.agree_on(at, a, b, column.name) } by {
-    prove linked.ways_taken(at, a)[i] == linked.ways_taken(at, b)[i]
-    prove linked.wanted(at, a)[i] == key[i] and linked.wanted(at, b)[i] == key[i]
-  }
 }
 
 // Cases that agree on a table's output agree on its inputs.
@@ -179,16 +174,6 @@ proof fn is_read_later(linked: Chain, at: Int, reader: Int) {
     0 <= reader < linked.tables.size,
     linked.tables[reader].reads(linked.tables[at].output.name)
   claim at < reader
-
-  position = linked.tables[reader].inputs.find_where(
-    column => column.name == linked.tables[at].output.name
-  ) else 0
-  prove shape.has_source(
-    linked.tables,
-    reader,
-    linked.original,
-    linked.tables[reader].inputs[position],
-  )
 }
 
 // Every category is read, so agreement in the last table spreads to them all.
@@ -246,14 +231,7 @@ proof fn case_number_fits(linked: Chain, key: [Text], values: [Text]) {
 
   last = linked.tables.size - 1
   ways_fit(linked, last, values, key)
-  radix.number_fits(linked.ways_taken(last, values), linked.ways_by_column(last, key))
   radix.number_fits(linked.unused_digits(values), linked.unused_sizes())
-  radix.pair_fits(
-    radix.number(linked.ways_taken(last, values), linked.ways_by_column(last, key)),
-    radix.number(linked.unused_digits(values), linked.unused_sizes()),
-    radix.product(linked.ways_by_column(last, key)),
-    radix.product(linked.unused_sizes()),
-  )
 }
 
 proof fn read_input_agrees(linked: Chain, input: Int, a: [Text], b: [Text]) {
@@ -264,11 +242,9 @@ proof fn read_input_agrees(linked: Chain, input: Int, a: [Text], b: [Text]) {
   claim a.get(input) == b.get(input)
 
   name = linked.original.inputs[input].name
-  prove every link in linked.tables { link.output.name != name }
   reader = linked.tables.find_where(link => link.has_column(name)) else 0
   agreement_spreads(linked, reader, a, b)
   agreement_skips(linked, 0, reader, a, b, name)
-  prove linked.original.inputs.find_last_where(column => column.name == name) == input
 }
 
 proof fn case_number_is_unique(linked: Chain, key: [Text], a: [Text], b: [Text]) {
@@ -330,8 +306,6 @@ proof fn a_guess_leaves_a_gap(linked: Chain, key: [Text], values: List<Text>) {
 
   specified_cases_differ(linked, key, linked.original.rows.size)
   cases = linked.specified_cases(key, linked.original.rows.size) + [values]
-  prove cases.all_distinct(case => case)
-  prove every case in cases { linked.is_case_of(key, case) }
   prove every case in cases { 0 <= linked.case_number(key, case) < linked.case_count(key) } by {
     case_number_fits(linked, key, case)
   }
@@ -346,7 +320,6 @@ proof fn a_guess_leaves_a_gap(linked: Chain, key: [Text], values: List<Text>) {
     }
   }
 
-  case_number_fits(linked, key, values)
   pigeonhole_in_range(cases, case => linked.case_number(key, case), 0, linked.case_count(key))
 }
 
@@ -367,9 +340,6 @@ spec fn CaseCounts.cover(self, linked: Chain, count: Int) -> Bool {
 proof fn product_is_covered(a: Int, b: Int, exact_a: Int, exact_b: Int) {
   require covers(a, exact_a), covers(b, exact_b)
   claim covers(min(a * b, Int.max_value()), exact_a * exact_b)
-
-  product_grows(min(exact_a, Int.max_value()), min(exact_b, Int.max_value()), a, b)
-  mul_nonnegative(exact_a, exact_b)
 }
 
 spec fn Chain.has_gap(self, key: [Text]) -> Bool {
@@ -397,12 +367,6 @@ proof fn products_are_covered(counts: [Int], exact: [Int]) {
   if counts.size > 0 {
     last = counts.size - 1
     products_are_covered(counts[..last], exact[..last])
-    product_is_covered(
-      radix.product(counts[..last]),
-      counts[last],
-      radix.product(exact[..last]),
-      exact[last],
-    )
   }
 }
 

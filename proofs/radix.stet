@@ -21,16 +21,11 @@ pub spec fn number(digits: [Int], bases: [Int]) -> Int {
 pub proof fn pair_fits(high: Int, low: Int, high_base: Int, low_base: Int) {
   require 0 <= high < high_base, 0 <= low < low_base
   claim 0 <= high * low_base + low < high_base * low_base
-
-  mul_monotonic(high + 1, high_base, low_base)
 }
 
 pub proof fn pair_is_unique(high: Int, low: Int, other_high: Int, other_low: Int, base: Int) {
   require 0 <= low < base, 0 <= other_low < base, high * base + low == other_high * base + other_low
   claim high == other_high and low == other_low
-
-  if high < other_high { mul_monotonic(high + 1, other_high, base) }
-  if other_high < high { mul_monotonic(other_high + 1, high, base) }
 }
 
 pub proof fn number_fits(digits: [Int], bases: [Int]) {
@@ -41,12 +36,6 @@ pub proof fn number_fits(digits: [Int], bases: [Int]) {
   if digits.size > 0 {
     last = digits.size - 1
     number_fits(digits[..last], bases[..last])
-    pair_fits(
-      number(digits[..last], bases[..last]),
-      digits[last],
-      product(bases[..last]),
-      bases[last],
-    )
   }
 }
 

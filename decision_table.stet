@@ -67,6 +67,8 @@ pub fn Table.add(edit self, values: [Text], outcome: Str) fails TableError {
     other == values or @rows.get(other) == (old @rows).get(other)
   }
 
+  claim if succeeds { has_learned(@inputs, old @inputs, values) }
+
   if @rows.get(values) is some(first) and first != outcome {
     fail :conflict(values, first, outcome)
   }
@@ -80,9 +82,21 @@ pub fn Table.add(edit self, values: [Text], outcome: Str) fails TableError {
 // only needed for a value that no specified case has.
 pub fn Table.mention(edit self, values: [Text]) fails TableError {
   claim identical(@rows, old @rows)
+  claim fails == (values.size != old @inputs.size)
+  claim if succeeds { has_learned(@inputs, old @inputs, values) } else { identical(self, old self) }
 
   @check_count(values)
   for at, value in values { @inputs[at].values.add(value) }
+}
+
+// Whether each column has gained the case's value, and no other. The columns' values decide which
+// cases `answer` accepts, and so which rows the report marks.
+spec fn has_learned(after: [Column], before: [Column], values: [Text]) -> Bool {
+  after.size == before.size and values.size == before.size and every at, column in before {
+    after[at].name == column.name and every value: Text {
+      after[at].values.has(value) == (column.values.has(value) or value == values[at])
+    }
+  }
 }
 
 // The size of the table as it's written down, without its header.

@@ -130,6 +130,13 @@ test "only a category can be named" {
   expect chain.name_value("weather", "damp", "other") fails :no_label("weather", "damp")
 }
 
+test "a refusal's message names what was wrong" {
+  expect "{NameError.no_category("sky")}" == `there is no category called "sky"`
+  expect "{NameError.no_label("weather", "damp")}" == `the category "weather" has no value "damp"`
+  expect "{NameError.taken("wet")}" == `the name "wet" is already in use`
+  expect "{TableError.unknown_value("wind", "gael")}" == `the column "wind" has no value "gael"`
+}
+
 test "keeping a name is allowed" {
   var chain = chained_outings()
   chain.name_category("weather", "weather")

@@ -24,6 +24,25 @@ test "in a table of any shape, each split merges something and pays" (seed: u64,
   plain.check_savings(chain, min_saving)
 }
 
+test "categories, their values and the rows are in the order that NOTES.md gives" (seed: u64) {
+  chain = split(planted.any_table(seed).original)
+  cases = chain.original.rows.keys()
+  for at, link in chain.tables[..chain.tables.size - 1] {
+    labels = Set.of(cases.filter_map(values => plain.read_off(chain, link.output.name, values)))
+    expect link.output.name == "category {at + 1}"
+    expect labels.keys() == List.filled_by(labels.size, id => "#{id + 1}")
+    expect link.rows.values()
+      .map(label => labels.position(label) else panic("no case has it"))
+      .is_sorted()
+  }
+
+  last = chain.tables[chain.tables.size - 1]
+  reached = cases.map(
+    values => last.inputs.filter_map(column => plain.read_off(chain, column.name, values))
+  )
+  expect last.rows.keys() == Set.of(reached).keys()
+}
+
 test "categories that feed each other are all found" (seed: u64) {
   made = planted.nested_table(seed)
   chain = split(made.original)

@@ -50,6 +50,13 @@ test "categories that feed each other are all found" (seed: u64) {
   plain.check_answers(chain, made.specified)
 }
 
+// A search that found less would still keep every rule, so this holds it to what it finds today.
+// Lower the figure when the search improves.
+test "the search saves as many cells as it used to" {
+  sizes = List.filled_by(80, seed => split(planted.any_table(u64(seed)).original).cells())
+  expect sizes.sum() <= 3268
+}
+
 fn has_nested_category(chain: Chain) -> Bool {
   chain.tables[..chain.tables.size - 1].any(link => {
     link.inputs.any(column => not chain.original.has_column(column.name))

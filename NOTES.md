@@ -25,7 +25,8 @@
   columns. Their values are "#1", "#2" and so on, in the order in which the original reaches them.
 - A category's table lists its rows by value. The last table keeps the original's order.
 - The original's columns and values can't be renamed.
-- If every specified case has the same outcome, the chain is one table with no inputs and one row.
+- If every specified case has the same outcome, the chain is one table with no inputs and one row,
+  provided that this saves `min_saving` cells.
 - The report's mark is `(*)`, with more stars if a name or a value in its tables contains that.
 - In CSV, cells are trimmed, empty rows are skipped, and a blank input is refused. A row with a
   blank outcome doesn't cancel another row that specifies the same case.

@@ -87,22 +87,40 @@ and 531,441 rows of 12 took 30 s. With 900 rows, 20 inputs took 3 s and 30 took 
 that's wider still, lower `max_group_size`.
 
 ## What's proved
-- `answer` gives each specified case its original outcome, marked as specified, which rests on the
-  check below. Any other case that the tables answer is marked as inferred, and a case made of known
-  values is never refused.
-- `add` refuses a second outcome for a case. A refused row changes nothing, and an accepted one
-  changes no other case.
-- Naming leaves the original as it was, and a name that's refused changes nothing.
+These hold for every call that returns. They don't rule out a panic.
+- **Answers.** `answer` gives each specified case its original outcome, marked as specified, which
+  rests on the check below. Any other case gets what a reader would find by matching a row in each
+  table, marked as inferred, or is unanswered if some table has no such row. A case is refused only
+  if it has the wrong number of values or an unknown one. lookup.stet defines the reader's result.
+- **Marks.** `inferring_rows` has every row of the last table that gives an inferred answer. That it
+  has no other row, and that `report` prints a mark on just those rows, is only tested.
+- **Naming** changes no answer, whether specified, inferred or unanswered, and leaves the original
+  as it was. It's refused only if there's no such category or value, or the name is in use, and then
+  it changes nothing.
+- **Contradictions.** `add` refuses a second outcome for a case. A refused row changes nothing, and
+  an accepted one changes no other case.
+- **CSV.** If `read_csv` succeeds, the table has each case that the text specifies, with its outcome,
+  and no other case. So it never accepts a text that gives one case two outcomes. This rests on the
+  claims of Stet's csv package, which divides the text into cells.
 
-**Checked on every call.** Before `split` or a naming returns, it runs each specified case through
-the tables, and counts their cells. They have to give every outcome exactly, and to have fewer cells
-than the original if there is more than one table, or else no more. It's proved that no chain
-escapes this check. A bug in the search would be a panic, and not a wrong chain.
+**Checked on every call.** The search isn't proved. Instead, `split` checks the tables that it's
+about to return, and it's proved that none escapes the check. A bug in the search that broke one of
+these rules would be a panic, and not a wrong chain.
+- The tables give every specified outcome exactly.
+- They have fewer cells than the original if there is more than one table, or else no more.
+- They form a tree: each category is read by one later table, and no input is read twice.
+- Undoing any one split would add at least `min_saving` cells, and the chain as a whole saves at
+  least that many or none. An input that's left out has no table, so it only counts in the whole.
+
+A naming checks the first three again. It keeps each table's number of rows and columns.
 
 **Only tested.**
-- The lookup of a case in the tables, which `answer` and the check share. It's compared with a
-  separate, plain one on generated tables.
-- That the search passes the check and finds hidden categories, and that undoing any one of its
-  splits would add at least `min_saving` cells.
-- That naming changes no inferred answer.
-- The report and its marks, and reading CSV.
+- That the search passes the check, finds hidden categories, including those that feed another, and
+  only makes a category that merges something. The generated tables have up to eight inputs.
+- That the check for a tree, in shape.stet, rejects each kind of wrong link.
+- That a row which gives no inferred answer isn't marked.
+- The report's text and `unused_inputs`. A test reads the text back, and follows every case of a
+  generated table through it.
+- That `read_csv` accepts a valid text, keeps the header's names and the values of rows with a blank
+  outcome, and reports the right line.
+- Which error a refusal gives, and its message.

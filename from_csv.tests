@@ -37,4 +37,9 @@ test "a problem is reported with its line" {
   }
 }
 
+test "a column with no name is refused, and not taken for the outcome or an input" {
+  expect complaint("sky,plan,\nsun,walk,\nrain,read,") == "line 1: column 3 has no name"
+  expect complaint("\n,sky,plan\n1,sun,walk\n2,sun,read") == "line 2: column 1 has no name"
+}
+
 test "no text makes the reader panic" (text: Text) { _ = complaint(text) }

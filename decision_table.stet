@@ -41,6 +41,9 @@ TableError is Shown {
 // Makes a table with these column names, in which every case is still unspecified.
 pub fn Table.new(inputs: [Text], output: Str) -> Table fails TableError {
   claim if succeeds { result.rows.is_empty() and result.inputs.size == inputs.size }
+  claim if succeeds {
+    result.output.name == output and every at, name in inputs { result.inputs[at].name == name }
+  }
 
   // Chained tables are linked by their columns' names, so a name has to mean one column.
   var names = Set<Text>()
@@ -68,6 +71,7 @@ pub fn Table.add(edit self, values: [Text], outcome: Str) fails TableError {
   }
 
   claim if succeeds { has_learned(@inputs, old @inputs, values) }
+  claim @has_names_of(old self)
 
   if @rows.get(values) is some(first) and first != outcome {
     fail :conflict(values, first, outcome)
@@ -84,6 +88,7 @@ pub fn Table.mention(edit self, values: [Text]) fails TableError {
   claim identical(@rows, old @rows)
   claim fails == (values.size != old @inputs.size)
   claim if succeeds { has_learned(@inputs, old @inputs, values) } else { identical(self, old self) }
+  claim @has_names_of(old self)
 
   @check_count(values)
   for at, value in values { @inputs[at].values.add(value) }
@@ -97,6 +102,12 @@ spec fn has_learned(after: [Column], before: [Column], values: [Text]) -> Bool {
       after[at].values.has(value) == (column.values.has(value) or value == values[at])
     }
   }
+}
+
+internal spec fn Table.has_names_of(self, other: Table) -> Bool {
+  @output.name == other.output.name
+    and @inputs.size == other.inputs.size
+    and every at, column in other.inputs { @inputs[at].name == column.name }
 }
 
 // The size of the table as it's written down, without its header.

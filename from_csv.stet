@@ -38,6 +38,7 @@ pub fn read_csv(text: Str, separator: csv.Separator) -> Table fails CsvError {
     invariant not reader.is_exact() and 1 <= done <= all.size and unread_rows(reader) == all[done..]
 
     // This is the claim, for the rows that have been read.
+    invariant has_named_columns(decisions, all[0])
     invariant has_just_rows(decisions, all[1..done])
 
     row = next_row(edit reader) else return decisions
@@ -85,6 +86,7 @@ fn next_row(edit reader: csv.Reader) -> List<Text>? fails CsvError {
 
 fn add_row(edit decisions: Table, row: [Text]) -> CsvProblem? {
   claim if result is none { is_added(decisions, old decisions, row) }
+  claim decisions.has_names_of(old decisions)
 
   last = decisions.inputs.size
   if row.size != last + 1 { return :refused(:wrong_value_count(last + 1, row.size)) }
@@ -105,11 +107,19 @@ fn add_row(edit decisions: Table, row: [Text]) -> CsvProblem? {
   none
 }
 
-// Whether a table has each case that the text specifies, with its outcome, and no other case. So
-// no table matches a text that gives one case two outcomes.
+// Whether a table has the columns that the text names, each case that it specifies, with its
+// outcome, and no other case. So no table matches a text that gives one case two outcomes.
 pub spec fn matches_text(decisions: Table, text: Str, separator: u8) -> Bool {
   rows = filled_rows(csv.table_of(csv.without_bom(text, true), separator))
-  rows.size > 0 and has_just_rows(decisions, rows[1..])
+  rows.size > 0 and has_named_columns(decisions, rows[0]) and has_just_rows(decisions, rows[1..])
+}
+
+// Whether the table's columns are the header's, in order, and the header names every one.
+spec fn has_named_columns(decisions: Table, header: [List<u8>]) -> Bool {
+  header.size == decisions.inputs.size + 1
+    and header.all(name => name.size > 0)
+    and header[decisions.inputs.size] == decisions.output.name.bytes
+    and every at, column in decisions.inputs { header[at] == column.name.bytes }
 }
 
 // The rows that aren't empty, with their cells trimmed.

@@ -99,9 +99,10 @@ These hold for every call that returns. They don't rule out a panic.
   it changes nothing.
 - **Contradictions.** `add` refuses a second outcome for a case. A refused row changes nothing, and
   an accepted one changes no other case.
-- **CSV.** If `read_csv` succeeds, the table has each case that the text specifies, with its outcome,
-  and no other case. So it never accepts a text that gives one case two outcomes. This rests on the
-  claims of Stet's csv package, which divides the text into cells.
+- **CSV.** If `read_csv` succeeds, the table has the header's columns, in order, and each has a
+  name. It has each case that the text specifies, with its outcome, and no other case. So it never
+  accepts a text that gives one case two outcomes. This rests on the claims of Stet's csv package,
+  which divides the text into cells.
 
 **Checked on every call.** The search isn't proved. Instead, `split` checks the tables that it's
 about to return, and it's proved that none escapes the check. A bug in the search that broke one of
@@ -121,6 +122,6 @@ A naming checks the first three again. It keeps each table's number of rows and 
 - That a row which gives no inferred answer isn't marked.
 - The report's text and `unused_inputs`. A test reads the text back, and follows every case of a
   generated table through it.
-- That `read_csv` accepts a valid text, keeps the header's names and the values of rows with a blank
-  outcome, and reports the right line.
+- That `read_csv` accepts a valid text, keeps the values of rows with a blank outcome, and reports
+  the right line.
 - Which error a refusal gives, and its message.

@@ -7,12 +7,18 @@ import ./decision_table { Table, TableError }
 
 pub data CsvError { line: Int, problem: CsvProblem }
 
-pub type CsvProblem = no_header | blank_input(Text) | syntax(csv.ErrorKind) | refused(TableError)
+pub type CsvProblem =
+  | no_header
+  | unnamed_column(Int)  // The first column is 1.
+  | blank_input(Text)
+  | syntax(csv.ErrorKind)
+  | refused(TableError)
 
 CsvError is Shown {
   fn text(self) -> Text {
     reason = match @problem {
       :no_header => "there is no header"
+      :unnamed_column(number) => "column {number} has no name"
       :blank_input(column) => "the input \"{column}\" is blank"
       :syntax(kind) => "{kind.message()}"
       :refused(cause) => cause.text()
@@ -28,6 +34,13 @@ pub fn read_csv(text: Str, separator: csv.Separator) -> Table fails CsvError {
   var reader = csv.reader(text, separator)
   spec all = unread_rows(reader)
   header = next_row(edit reader) else fail CsvError { line: 1, problem: :no_header }
+
+  // Such a column is probably no part of the table. As the last one, it would be taken for the
+  // outcome, and leave every case unspecified.
+  if header.find("") is some(at) {
+    fail CsvError { line: reader.line, problem: :unnamed_column(at + 1) }
+  }
+
   last = header.size - 1
   var decisions = Table(header[..last], header[last]) catch cause {
     fail CsvError { line: reader.line, problem: :refused(cause) }

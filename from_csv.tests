@@ -42,4 +42,10 @@ test "a column with no name is refused, and not taken for the outcome or an inpu
   expect complaint("\n,sky,plan\n1,sun,walk\n2,sun,read") == "line 2: column 1 has no name"
 }
 
+test "a no-break space is padding, like any other space" {
+  expect complaint("sky,plan\nsun,walk\nsun\u{a0},read")
+    == `line 3: the case (sun) has two outcomes, "walk" and "read"`
+  expect read_csv("sky,plan\nsun,\u{a0}", ',').rows.is_empty()
+}
+
 test "no text makes the reader panic" (text: Text) { _ = complaint(text) }

@@ -14,10 +14,15 @@ table Word  | text: Str {
   two_lines | "up\ndown"
 }
 
+// These are all of Unicode's white space.
+const spaces: Text = " \t\n\u{b}\u{c}\r\u{85}\u{a0}\u{1680}\u{2000}\u{2001}\u{2002}\u{2003}\u{2004}"
+  + "\u{2005}\u{2006}\u{2007}\u{2008}\u{2009}\u{200a}\u{2028}\u{2029}\u{202f}\u{205f}\u{3000}"
+
+type Space = Int where 0 <= it < 25
 type Width = Int where 0 <= it <= 3
 type Delimiter = comma | semicolon | tab
 
-data Style { is_quoted: Bool, is_padded: Bool, has_cr: Bool }
+data Style { is_quoted: Bool, padding: Space?, has_cr: Bool }
 data Row { values: [Word; 3], outcome: Word?, style: Style }
 type Line = row(Row) | empty(Width, Style)
 
@@ -58,9 +63,10 @@ fn Sheet.written(self, count: Int) -> Text {
 }
 
 fn Sheet.line_of(self, cells: [Text], style: Style) -> Text {
+  space = if style.padding is some(at) { "{spaces.char_list()[at]}" } else { "" }
   written = cells.map(cell => {
-    padded = if style.is_padded { " {cell}  " } else { "{cell}" }
-    needs_quotes = cell.bytes.any(byte => byte is '"' | '\n' or byte == @separator())
+    padded = "{space}{cell}{space}{space}"
+    needs_quotes = padded.bytes.any(byte => byte is '"' | '\n' | '\r' or byte == @separator())
     if style.is_quoted or needs_quotes { "\"{padded.replace("\"", "\"\"")}\"" } else { padded }
   })
 

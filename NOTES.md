@@ -28,5 +28,6 @@
 - If every specified case has the same outcome, the chain is one table with no inputs and one row,
   provided that this saves `min_saving` cells.
 - The report's mark is `(*)`, with more stars if a name or a value in its tables contains that.
-- In CSV, cells are trimmed, empty rows are skipped, and a blank input or column name is refused. A
-  row with a blank outcome doesn't cancel another row that specifies the same case.
+- In CSV, cells are trimmed of any Unicode white space, empty rows are skipped, and a blank input or
+  column name is refused. A row with a blank outcome doesn't cancel another row that specifies the
+  same case.

@@ -102,7 +102,7 @@ These hold for every call that returns. They don't rule out a panic.
 - **CSV.** If `read_csv` succeeds, the table has the header's columns, in order, and each has a
   name. It has each case that the text specifies, with its outcome, and no other case. So it never
   accepts a text that gives one case two outcomes. This rests on the claims of Stet's csv package,
-  which divides the text into cells.
+  which divides the text into cells. That trimming them removes just white space is only tested.
 
 **Checked on every call.** The search isn't proved. Instead, `split` checks the tables that it's
 about to return, and it's proved that none escapes the check. A bug in the search that broke one of

@@ -3,6 +3,7 @@
 part proofs/csv_rows
 
 import csv
+import unicode
 import ./decision_table { Table, TableError }
 
 pub data CsvError { line: Int, problem: CsvProblem }
@@ -89,10 +90,10 @@ fn next_row(edit reader: csv.Reader) -> List<Text>? fails CsvError {
     if not has_row { return none }
 
     // A spreadsheet writes an empty line as a row of empty cells.
-    row = reader.row.map(cell => "{cell.trim()}")
+    row = reader.row.map(cell => "{unicode.trim(cell)}")
     prove records.size > 0 and has_cells(reader.row, records[0])
     prove records[1..] == csv.table_of(reader.remaining(), reader.separator_byte())
-    prove has_cells(row, records[0].map(cell => cell.trim()))
+    prove has_cells(row, records[0].map(cell => trim_cell(cell)))
     if row.any(cell => not cell.is_empty()) { return row }
   }
 }
@@ -138,12 +139,18 @@ spec fn has_named_columns(decisions: Table, header: [List<u8>]) -> Bool {
 // The rows that aren't empty, with their cells trimmed.
 spec fn filled_rows(rows: [List<List<u8>>]) -> List<List<List<u8>>> {
   first = rows.first() else return []
-  trimmed = first.map(cell => cell.trim())
+  trimmed = first.map(cell => trim_cell(cell))
   if trimmed.all(cell => cell.size == 0) {
     filled_rows(rows[1..])
   } else {
     [trimmed] + filled_rows(rows[1..])
   }
+}
+
+spec fn trim_cell(cell: [u8]) -> [u8] {
+  if cell.size > Size.max_items() { return cell }  // No real text is this long.
+  text = cell.utf8() else return cell
+  unicode.trim(text).bytes
 }
 
 spec fn has_just_rows(decisions: Table, rows: [List<List<u8>>]) -> Bool {

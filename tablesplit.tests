@@ -101,6 +101,14 @@ test "a split is kept only if it saves as many cells as the caller asks" {
   expect split(scores, min_saving: Int.max_value()).tables == [scores]
 }
 
+test "a split that saves enough isn't lost along with smaller ones that don't" {
+  totals = table_by(["a", "b", "c", "d", "e"], x => x.sum() % 3)
+
+  // Adding up three of the inputs first takes 108 + 108 cells in place of 1,458.
+  chain = split(totals, min_saving: 1200)
+  expect chain.tables.size == 2 and chain.cells() == 216
+}
+
 test "a hidden category is found in a table of 729 cases that is only half specified" {
   var rng = random.new(each(1..=5))
   chain = split(table_by(["a", "d", "b", "e", "c", "f"], x => {

@@ -15,8 +15,8 @@ data Signal { by_case: List<Int>, count: Int, depth: Int }
 const max_cases = 300
 
 // Has up to eight inputs, of one to four values each. Some may not matter, some cases may break the
-// pattern, and most may be unspecified.
-pub fn any_table(seed: u64) -> Planted {
+// pattern, and unless `is_complete`, most may be unspecified.
+pub fn any_table(seed: u64, is_complete: Bool = false) -> Planted {
   var rng = random.new(seed), sizes = List<Int>(), case_count = 1
   for _ in 0..rng.below(9) {
     size = min([1, 2, 2, 2, 3, 3, 3, 4][rng.below(8)], max_cases / case_count)
@@ -41,7 +41,7 @@ pub fn any_table(seed: u64) -> Planted {
   var specified = List<(List<Text>, Text)>()
   for at, values in cases_of(sizes) {
     outcome = if rng.chance(noise) { rng.below(4) } else { pool[0].by_case[at] }
-    if not rng.chance(gaps) { specified.push((values, "{outcome}")) }
+    if is_complete or not rng.chance(gaps) { specified.push((values, "{outcome}")) }
   }
 
   rng.shuffle(edit specified)

@@ -18,7 +18,9 @@
 
 ## Other rules
 - A category always merges at least two combinations. Merely numbering a group's combinations can
-  save cells, but it isn't done, since it explains nothing.
+  save cells, but it isn't done, since it explains nothing. Nor is numbering the combinations of
+  smaller groups' categories.
+- A split's saving is counted after the inputs that aren't needed have been left out.
 - A group may be a single column, whose values are then merged.
 - Combinations that are seen to agree are merged first, and then those that merely don't conflict.
 - Categories are called "category 1", "category 2" and so on, skipping the names of the original's

@@ -77,7 +77,9 @@ tell which of its answers are inferred.
 A table's cells are its specified rows times its columns, including the outcome's. For each small
 group of columns, the search merges the value combinations that never lead to different outcomes.
 It tries the groups that save the most cells, looks ahead to see which ends smallest, and repeats on
-the tables that result. An input that isn't needed is left out.
+the tables that result. An input that isn't needed is left out. Splits that save less than
+`min_saving` are then undone. If that adds cells, a second search looks for splits that do save
+enough, and `split` can take about three times as long.
 
 The search is a heuristic, so a smaller chain may exist. The emptier a table is, the more of its
 combinations merge by chance, so read a category before you believe in it.
@@ -118,6 +120,7 @@ A naming checks the first three again. It keeps each table's number of rows and 
 **Only tested.**
 - That the search passes the check, finds hidden categories, including those that feed another, and
   only makes a category that merges something. The generated tables have up to eight inputs.
+- That a complete table saves as much as by its best single split, if that meets `min_saving`.
 - That the check for a tree, in shape.stet, rejects each kind of wrong link.
 - That a row which gives no inferred answer isn't marked.
 - The report's text and `unused_inputs`. A test reads the text back, and follows every case of a

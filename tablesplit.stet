@@ -8,7 +8,6 @@ import ./chain
 import ./decision_table
 import ./from_csv
 import ./search/numbering
-import ./search/rejoin
 import ./search/search
 
 pub type Table = decision_table.Table
@@ -32,8 +31,7 @@ pub fn split(original: Table, max_group_size: Positive = 3, min_saving: Positive
   claim result.saves_at_least(min_saving)
 
   whole = numbering.to_node(original)
-  found = search.split_looking_ahead(whole, max_group_size)
-  kept = rejoin.rejoin_unprofitable(found, whole, min_saving)
+  kept = search.find_splits(whole, max_group_size, min_saving)
 
   // Undoing a split can add cells, so what's left may no longer be worth having.
   root = if whole.total_cells() - kept.total_cells() >= min_saving { kept } else { whole }

@@ -7,6 +7,24 @@ import ./partition { Partition }
 // `original` is the table before any split. A rejoined table is made from its cases, so that it
 // has no row that only an inferred case would reach.
 pub fn rejoin_unprofitable(node: Node, original: Node, min_saving: Int) -> Node {
+  var rejoined = rejoin_below(node, original, min_saving)
+  loop {
+    rejoined = rejoin_one(rejoined, original, min_saving) else return rejoined
+  }
+}
+
+// Undoes every split, which leaves one table of the inputs that are needed.
+pub fn rejoin_all(node: Node, original: Node) -> Node {
+  rejoin_unprofitable(node, original, Int.max_value())
+}
+
+// Undoes the split of every category that feeds another.
+pub fn rejoin_nested(node: Node, original: Node) -> Node {
+  rejoin_below(node, original, Int.max_value())
+}
+
+// Undoes the splits within the node's categories, and leaves the node's own table as it is.
+fn rejoin_below(node: Node, original: Node, min_saving: Int) -> Node {
   var rejoined = copy node
   for edit field in rejoined.fields {
     if field.source is :category(child) {
@@ -15,9 +33,7 @@ pub fn rejoin_unprofitable(node: Node, original: Node, min_saving: Int) -> Node 
     }
   }
 
-  loop {
-    rejoined = rejoin_one(rejoined, original, min_saving) else return rejoined
-  }
+  rejoined
 }
 
 // Folds the first category that doesn't pay into the node, or returns none if they all pay.

@@ -3,14 +3,38 @@
 import ./groups { merge_group, ranked_groups }
 import ./node { Field, Node }
 import ./partition { Partition }
+import ./rejoin { rejoin_all, rejoin_nested, rejoin_unprofitable }
 
 // How many groups of each size to look ahead from. The search's time grows in proportion.
 const choices_per_size = 3
 
+// Returns the smallest tables that it finds in which every split saves `min_saving` cells.
+pub fn find_splits(original: Node, max_size: Int, min_saving: Int) -> Node {
+  found = split_looking_ahead(original, max_size)
+  kept = rejoin_unprofitable(found, original, min_saving)
+  if kept.total_cells() <= found.total_cells() { return kept }
+
+  // The splits that were undone may have stood in the way of one that does save enough.
+  other = split_while_it_pays(rejoin_all(found, original), original, max_size, min_saving)
+  if other.total_cells() < kept.total_cells() { other } else { kept }
+}
+
+// Judges each choice by what's left once the splits that don't pay are undone. A category that
+// others feed may only pay without them, so each choice is tried that way too.
+fn split_while_it_pays(take node: Node, original: Node, max_size: Int, min_saving: Int) -> Node {
+  loop {
+    choices = promising_splits(node, max_size)
+      .flat_map(choice => [choice, rejoin_nested(choice, original)])
+      .map(choice => rejoin_unprofitable(choice, original, min_saving))
+      .filter(choice => choice.total_cells() < node.total_cells())
+    node = choices.min_by(choice => choice.total_cells()) else return node
+  }
+}
+
 // The split that saves the most right now is often a real group plus a column stolen from another,
 // which can then never be found. So this takes the best few splits of each size, finishes each
 // greedily, and makes the one that ends with the fewest cells.
-pub fn split_looking_ahead(take node: Node, max_size: Int) -> Node {
+fn split_looking_ahead(take node: Node, max_size: Int) -> Node {
   loop {
     choices = promising_splits(node, max_size)
     node = choices.min_by(choice => split_greedily(choice, max_size).total_cells()) else return node

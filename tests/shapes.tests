@@ -6,26 +6,32 @@ import ./planted
 
 type GroupSize = Int where 1 <= it <= 4
 
+fn min_saving_for(extra: u8?) -> Int { Int(extra else 0) / 4 + 1 }
+
 test "a table of any shape keeps its outcomes, and has its guesses marked" (
   seed: u64,
   size: GroupSize,
+  extra: u8?,
 ) {
   made = planted.any_table(seed)
-  chain = split(made.original, max_group_size: size)
+  chain = split(made.original, max_group_size: size, min_saving: min_saving_for(extra))
   plain.check_answers(chain, made.specified)
   expect chain.inferring_rows() == plain.rows_that_infer(chain)
 }
 
 test "in a table of any shape, each split merges something and pays" (seed: u64, extra: u8?) {
-  min_saving = Int(extra else 0) / 4 + 1
+  min_saving = min_saving_for(extra)
   chain = split(planted.any_table(seed).original, min_saving: min_saving)
   expect chain.cells() == plain.count_cells(chain.tables)
   plain.check_that_each_category_merges(chain)
   plain.check_savings(chain, min_saving)
 }
 
-test "categories, their values and the rows are in the order that NOTES.md gives" (seed: u64) {
-  chain = split(planted.any_table(seed).original)
+test "categories, their values and the rows are in the order that NOTES.md gives" (
+  seed: u64,
+  extra: u8?,
+) {
+  chain = split(planted.any_table(seed).original, min_saving: min_saving_for(extra))
   cases = chain.original.rows.keys()
   for at, link in chain.tables[..chain.tables.size - 1] {
     labels = Set.of(cases.filter_map(values => plain.read_off(chain, link.output.name, values)))

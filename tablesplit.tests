@@ -125,3 +125,10 @@ test "a hidden category is found in a table of 729 cases that is only half speci
 
   expect Set.of(pairs).size == 3 and chain.tables[0].output.values.size == 3
 }
+
+// A search that compared each row with every other would exceed the test's time limit.
+test "a long price list is split in good time" {
+  var prices = Table(["weight", "zone"], "price")
+  for row in 0..122_500 { prices.add(["{row / 350}", "{row % 350}"], "{row}") }
+  expect split(prices).cells() == prices.cells()
+}

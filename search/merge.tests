@@ -45,8 +45,8 @@ fn conflict(a: Str, b: Str) -> Bool {
   any at in 0..a.size { a[at] != '.' and b[at] != '.' and a[at] != b[at] }
 }
 
-test "a category holds no conflict, and any two categories have one" (cells: List<[Cell; 4]>) {
-  chart = cells
+fn chart_of(cells: [[Cell; 4]]) -> List<Text> {
+  cells
     .map(
       line => line
         .map(cell => match cell {
@@ -57,6 +57,10 @@ test "a category holds no conflict, and any two categories have one" (cells: Lis
         .join("")
     )
     .filter(line => line != "....")
+}
+
+test "a category holds no conflict, and any two categories have one" (cells: List<[Cell; 4]>) {
+  chart = chart_of(cells)
   if chart.is_empty() { return }
 
   (categories, rows_left) = merge_chart(chart)
@@ -74,5 +78,56 @@ test "a category holds no conflict, and any two categories have one" (cells: Lis
   expect rows_left == rows.size
   for a in categories {
     for b in categories { expect conflicts.has((a, b)) == (a != b) }
+  }
+}
+
+// A plain model of `merge_once`. `line` has the outcomes of all of `members`, as in a chart.
+data Pooled { members: List<Int>, line: Text }
+
+fn agreement(a: Str, b: Str) -> Int {
+  List.filled_by(a.size, at => a[at] != '.' and a[at] == b[at]).count(agrees => agrees)
+}
+
+fn pool_once(pools: [Pooled], least_agreement: Int) -> List<Pooled> {
+  var pooled = List<Pooled>()
+  for pool in pools.sorted_by(pool => pool.line.count(".")) {
+    scores = pooled.map(to => if conflict(to.line, pool.line) {
+      -1
+    } else {
+      agreement(to.line, pool.line)
+    })
+
+    if scores.find_max_by(score => score) is some(best) and scores[best] >= least_agreement {
+      known = pooled[best].line
+      pooled[best] = Pooled {
+        members: pooled[best].members + pool.members,
+        line: List
+          .filled_by(known.size, at => {
+            "{Char(if known[at] == '.' { pool.line[at] } else { known[at] })}"
+          })
+          .join(""),
+      }
+    } else {
+      pooled.push(pool)
+    }
+  }
+
+  pooled
+}
+
+test "each combination gets the category that a plain model gives it" (cells: List<[Cell; 4]>) {
+  chart = chart_of(cells)
+  if chart.is_empty() { return }
+
+  var pools = List.filled_by(chart.size, at => Pooled { members: [at], line: chart[at] })
+  loop {
+    before = pools.size
+    pools = pool_once(pools, 1)
+    if pools.size == before { break }
+  }
+
+  (categories, _) = merge_chart(chart)
+  for category, pool in pool_once(pools, 0) {
+    expect pool.members.all(member => categories[member] == category)
   }
 }

@@ -86,7 +86,9 @@ combinations merge by chance, so read a category before you believe in it.
 
 Time grows with the rows and with the number of groups. On one core, 729 rows of 6 inputs took 5 ms,
 and 531,441 rows of 12 took 30 s. With 900 rows, 20 inputs took 3 s and 30 took 17 s. For a table
-that's wider still, lower `max_group_size`.
+that's wider still, lower `max_group_size`. A combination with gaps is compared with each category
+that shares a case of the other inputs, so a tall table with many gaps and many categories is slow
+too. With 4 inputs of 24 values, half of the cases and a different outcome in each, it took 25 s.
 
 ## What's proved
 These hold for every call that returns. They don't rule out a panic.

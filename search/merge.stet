@@ -33,11 +33,11 @@ pub fn merge(combinations: Partition, contexts: Partition, outcomes: Partition) 
   // A merged profile may agree with one that none of its parts shared a context with.
   loop {
     before = profiles.size
-    profiles = merge_once(profiles, contexts.count, least_agreement: 1)
+    profiles = merge_once(profiles, contexts.count, needs_agreement: true)
     if profiles.size == before { break }
   }
 
-  profiles = merge_once(profiles, contexts.count, least_agreement: 0)
+  profiles = merge_once(profiles, contexts.count, needs_agreement: false)
 
   var category_of = List.filled(combinations.count, 0)
   for category, profile in profiles {
@@ -59,18 +59,30 @@ pub fn merge(combinations: Partition, contexts: Partition, outcomes: Partition) 
 fn merge_once(
   take profiles: List<Profile>,
   context_count: Int,
-  least_agreement: Int,
+  needs_agreement: Bool,
 ) -> List<Profile> {
   profiles.sort_by_int(profile => -profile.entries.size)
 
   var categories = List<Profile>(), votes = List.filled(context_count, List<Vote>())
+  var by_outcomes = Map<List<Int>, Int>(), scores = List<Int>()
   for profile in profiles {
-    chosen = best_category(profile, votes, categories.size, least_agreement) else categories.size
-    if chosen == categories.size { categories.push(Profile { combinations: [], entries: [] }) }
+    // Profiles with no gaps come first, and conflict unless they're the same. So they're looked up.
+    chosen = if profile.entries.size == context_count {
+      by_outcomes.get_or_insert(profile.outcomes_by_context(), categories.size)
+    } else {
+      best_category(profile, votes, edit scores, needs_agreement) else categories.size
+    }
+
+    is_new = chosen == categories.size
+    if is_new {
+      categories.push(Profile { combinations: [], entries: [] })
+      scores.push(0)
+    }
 
     categories[chosen].combinations.extend(profile.combinations)
+    if categories[chosen].entries.size == context_count { continue }
     for entry in profile.entries {
-      if votes[entry.context].any(vote => vote.category == chosen) { continue }
+      if not is_new and votes[entry.context].any(vote => vote.category == chosen) { continue }
       votes[entry.context].push(Vote { category: chosen, outcome: entry.outcome })
       categories[chosen].entries.push(entry)
     }
@@ -79,21 +91,40 @@ fn merge_once(
   categories
 }
 
+// This is only for a profile that has every context.
+fn Profile.outcomes_by_context(self) -> List<Int> {
+  var outcomes = List.filled(@entries.size, 0)
+  for entry in @entries { outcomes[entry.context] = entry.outcome }
+  outcomes
+}
+
+// `scores` has a zero for each category, before the call and after it. That way, the work is only
+// for the categories that share a context with the profile. A tie goes to the earliest.
 fn best_category(
   profile: Profile,
   votes: [List<Vote>],
-  category_count: Int,
-  least_agreement: Int,
+  edit scores: List<Int>,
+  needs_agreement: Bool,
 ) -> Int? {
-  // A conflict costs more than all the other contexts together can make up.
+  // A conflict costs more than all the other contexts together can make up, so a score never
+  // returns to zero.
   conflict = -profile.entries.size
-  var scores = List.filled(category_count, 0)
+  var met = List<Int>()
   for entry in profile.entries {
     for vote in votes[entry.context] {
+      if scores[vote.category] == 0 { met.push(vote.category) }
       scores[vote.category] += if vote.outcome == entry.outcome { 1 } else { conflict }
     }
   }
 
-  best = try scores.find_max_by(score => score)
-  if scores[best] >= least_agreement { best } else { none }
+  var best = if needs_agreement { none } else { scores.find(0) }, best_score = 0
+  for category in met {
+    score = replace(edit scores[category], 0)
+    if score > best_score or (score == best_score and best is some(tied) and category < tied) {
+      best = category
+      best_score = score
+    }
+  }
+
+  best
 }

@@ -101,6 +101,7 @@ These hold for every call that returns. They don't rule out a panic.
 - **Naming** changes no answer, whether specified, inferred or unanswered, and leaves the original
   as it was. It's refused only if there's no such category or value, or the name is in use, and then
   it changes nothing.
+- **Columns.** `Table(…)` has the names that it's given, and is refused only if one is repeated.
 - **Contradictions.** `add` refuses a second outcome for a case. A refused row changes nothing, and
   an accepted one changes no other case.
 - **CSV.** If `read_csv` succeeds, the table has the header's columns, in order, and each has a

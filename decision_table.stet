@@ -40,6 +40,7 @@ TableError is Shown {
 
 // Makes a table with these column names, in which every case is still unspecified.
 pub fn Table.new(inputs: [Text], output: Str) -> Table fails TableError {
+  claim succeeds == (inputs.all_distinct(name => name) and not inputs.has(output))
   claim if succeeds { result.rows.is_empty() and result.inputs.size == inputs.size }
   claim if succeeds {
     result.output.name == output and every at, name in inputs { result.inputs[at].name == name }

@@ -8,6 +8,10 @@
 - **Do "the splits that save the most cells" have to be the best possible?** With unspecified
   cases, even the best merge of one group is NP-hard. So the search is a heuristic.
 - **May a row say "any value"?** SPEC.md has no such rows, so `*` and `-` are ordinary values.
+- **Are two values that look the same one value?** Here they're compared byte for byte. So "café"
+  with its accent typed in two ways is two values, as are a word with and without an invisible mark,
+  and the labels "low" and "low ". `answer` tells them apart, but the report shows rows that seem to
+  contradict each other. The alternative is to refuse a value that looks like another in its column.
 
 ## Rules that must always hold
 1. Every case that I specified gets exactly my outcome from the chained tables.

@@ -83,7 +83,7 @@ enough, and `split` can take about three times as long.
 
 The search is a heuristic, so a smaller chain may exist. The emptier a table is, the more of its
 combinations merge by chance, so read a category before you believe in it. With gaps, which inputs
-are needed can also be a matter of choice, and the chain may read one that it could have done without.
+are needed can also be a matter of choice, and the chain may read one that it could do without.
 
 Time grows with the rows and with the number of groups. On one core, 729 rows of 6 inputs took 5 ms,
 and 531,441 rows of 12 took 30 s. With 900 rows, 20 inputs took 3 s and 30 took 17 s. For a table

@@ -50,9 +50,9 @@ pub fn read_csv(text: Str, separator: csv.Separator) -> Table fails CsvError {
   spec var done = 1
   loop {
     invariant not reader.is_exact() and 1 <= done <= all.size and unread_rows(reader) == all[done..]
+    invariant has_named_columns(decisions, all[0])
 
     // This is the claim, for the rows that have been read.
-    invariant has_named_columns(decisions, all[0])
     invariant has_just_rows(decisions, all[1..done])
 
     row = next_row(edit reader) else return decisions

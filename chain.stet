@@ -13,15 +13,25 @@ import ./shape { is_tree }
 // Each of `tables` reads inputs of the original, or the outputs of earlier tables, by name. The
 // last one gives the outcome, and each of the others defines a category.
 //
+// `exceptions` has the original's columns, and is read first. It's empty unless some were allowed.
+//
 // The tables alone can't tell a specified case from an inferred one, so the original is kept too.
-pub type Chain { pub readonly original: Table, pub readonly tables: List<Table> }
+pub type Chain {
+  pub readonly original: Table,
+  pub readonly exceptions: Table,
+  pub readonly tables: List<Table>,
+}
   // No two columns of a table depend on the same input.
   claim is_tree(@tables, @original)
-  // The tables give each specified case its outcome.
-  claim keeps_outcomes(@tables, @original)
-  // They never have more cells than the original, and have fewer if it was split at all.
-  claim @tables.sum(link => cell_count(link)) <= cell_count(@original)
-  claim @tables.size == 1 or @tables.sum(link => cell_count(link)) < cell_count(@original)
+  // The tables give each specified case its outcome, unless it's an exception.
+  claim keeps_outcomes(@tables, @exceptions, @original)
+  // Each exception is a specified case that they don't get right.
+  claim are_needed(@exceptions, @tables, @original)
+  claim @exceptions.has_names_of(@original)
+  // There are never more cells than in the original, and there are fewer if it was split at all.
+  claim total_cells(@tables, @exceptions) <= cell_count(@original)
+  claim (@tables.size == 1 and @exceptions.rows.is_empty())
+    or total_cells(@tables, @exceptions) < cell_count(@original)
 
 pub type Answer =
   | specified(Text)  // The original has this case, with this outcome.
@@ -40,14 +50,26 @@ NameError is Shown {
   }
 }
 
-// Returns none if the tables break a rule of Chain. So the code that proposes the tables doesn't
-// have to be trusted.
-internal fn Chain.checked(take original: Table, take tables: List<Table>) -> Chain? {
+// Makes an exception of each case that the tables don't get right. Returns none if there are too
+// many, or the tables break a rule of Chain. So the code that proposes the tables doesn't have to
+// be trusted.
+internal fn Chain.checked(
+  take original: Table,
+  take tables: List<Table>,
+  max_exceptions: Int = 0,
+) -> Chain? {
   claim if result is some(chain) {
-    identical(chain.original, old original) and identical(chain.tables, old tables)
+    identical(chain.original, old original)
+      and identical(chain.tables, old tables)
+      and chain.exceptions.rows.size <= max_exceptions
   }
 
-  if can_stand_in(tables, original) { Chain { original, tables } } else { none }
+  exceptions = missed_cases(tables, original)
+  if exceptions.rows.size > max_exceptions or not can_stand_in(tables, exceptions, original) {
+    return none
+  }
+
+  Chain { original, exceptions, tables }
 }
 
 // Answers a case, given a value for each input of the original, in the original's order. A value
@@ -67,22 +89,24 @@ pub fn Chain.answer(self, values: [Text]) -> Answer fails TableError {
   // A case is refused exactly when it's malformed.
   claim succeeds == is_case(@original.inputs, values)
 
+  if @exceptions.rows.get(values) is some(outcome) { return :specified(outcome) }
+
   is_specified = @original.rows.has(values)
   if not is_specified { @original.check_case(values) }
   outcome = follow(@tables, @original, values) else return :unanswered
   if is_specified { :specified(outcome) } else { :inferred(outcome) }
 }
 
-// The cells of all the chained tables together.
+// The cells of all the chained tables together, including the exceptions.
 pub fn Chain.cells(self) -> Int {
-  claim result == @tables.sum(link => cell_count(link))
+  claim result == total_cells(@tables, @exceptions)
 
-  @tables.sum(link => link.cells())
+  @exceptions.cells() + @tables.sum(link => link.cells())
 }
 
 // Renames a category, such as "category 1" to "risk", in each table that has it.
 pub fn Chain.name_category(edit self, category: Str, name: Str) fails NameError {
-  claim identical(@original, old @original)
+  claim identical(@original, old @original) and identical(@exceptions, old @exceptions)
   claim if fails { identical(self, old self) }
   claim answers_alike(self, old self)
 
@@ -110,7 +134,7 @@ pub fn Chain.name_category(edit self, category: Str, name: Str) fails NameError 
 
 // Renames one value of a category, such as "#1" to "low", in each table that has it.
 pub fn Chain.name_value(edit self, category: Str, label: Str, name: Str) fails NameError {
-  claim identical(@original, old @original)
+  claim identical(@original, old @original) and identical(@exceptions, old @exceptions)
   claim if fails { identical(self, old self) }
   claim answers_alike(self, old self)
 
@@ -172,24 +196,52 @@ fn Chain.category(self, name: Str) -> Column fails NameError {
 }
 
 fn Chain.replace_tables(edit self, take renamed: List<Table>) {
-  if not can_stand_in(renamed, @original) { panic("an unused name changes no outcome") }
+  if missed_cases(renamed, @original).rows != @exceptions.rows
+      or not can_stand_in(renamed, @exceptions, @original) {
+    panic("an unused name changes no outcome")
+  }
+
   @tables = renamed
 }
 
-fn can_stand_in(tables: [Table], original: Table) -> Bool {
-  cells = tables.sum(link => link.cells())
-  is_small_enough = cells < original.cells() or (cells == original.cells() and tables.size == 1)
-  is_small_enough and is_tree(tables, original) and reproduces(tables, original)
+fn can_stand_in(tables: [Table], exceptions: Table, original: Table) -> Bool {
+  cells = exceptions.cells() + tables.sum(link => link.cells())
+  is_one_table = tables.size == 1 and exceptions.rows.is_empty()
+  is_small_enough = cells < original.cells() or (cells == original.cells() and is_one_table)
+  is_small_enough and is_tree(tables, original)
 }
 
 spec fn cell_count(link: Table) -> Int { link.rows.size * link.inputs.size + link.rows.size }
 
-spec fn keeps_outcomes(tables: [Table], original: Table) -> Bool {
-  every values, outcome in original.rows { outcome_for(tables, original, values) == outcome }
+spec fn total_cells(tables: [Table], exceptions: Table) -> Int {
+  cell_count(exceptions) + tables.sum(link => cell_count(link))
 }
 
-fn reproduces(tables: [Table], original: Table) -> Bool {
-  claim result == keeps_outcomes(tables, original)
+spec fn keeps_outcomes(tables: [Table], exceptions: Table, original: Table) -> Bool {
+  every values, outcome in original.rows {
+    exceptions.rows.has(values) or outcome_for(tables, original, values) == outcome
+  }
+}
 
-  original.rows.all((values, outcome) => follow(tables, original, values) == outcome)
+spec fn are_needed(exceptions: Table, tables: [Table], original: Table) -> Bool {
+  every values, outcome in exceptions.rows {
+    original.rows.get(values) == outcome and outcome_for(tables, original, values) != outcome
+  }
+}
+
+// The specified cases to which the tables give another outcome, or none, in the original's order.
+fn missed_cases(tables: [Table], original: Table) -> Table {
+  claim keeps_outcomes(tables, result, original) and are_needed(result, tables, original)
+  claim result.has_names_of(original)
+
+  var missed = Table(original.inputs.map(column => column.name), original.output.name) catch _ {
+    panic("the original's columns have different names")
+  }
+
+  for values, outcome in original.rows {
+    if follow(tables, original, values) == outcome { continue }
+    missed.add(values, outcome) catch _ { panic("the original has one row for each case") }
+  }
+
+  missed
 }

@@ -64,7 +64,8 @@ test "the check rejects tables that read an input twice" {
     twice.add([weather().rows[values[..1]], values[0], values[2]], outcome)
   }
 
-  expect reproduces([weather(), twice], outings()) and weather().cells() + twice.cells() < 80
+  expect missed_cases([weather(), twice], outings()).rows.is_empty()
+  expect weather().cells() + twice.cells() < 80
   expect Chain.checked(outings(), [weather(), twice]) is none
 }
 
@@ -196,4 +197,61 @@ test "a row is marked even if it answers more cases than an Int can count" {
   for value in ["yes", "no"] { original.add(List.filled(70, value), "walk") }
   chain = Chain.checked(original, [table_of(["plan", "walk"])]) else panic("it's always walk")
   expect chain.inferring_rows().size == 1
+}
+
+// The linked tables give another outcome for the first odd case, and none for the other two.
+fn odd_outings() -> Table {
+  var odd = Table(["sky", "wind", "time"], "plan")
+  for values, outcome in outings().rows {
+    odd.add(values, if values == ["rain", "gale", "noon"] { "sail" } else { outcome })
+  }
+
+  odd.add(["sun", "calm", "dusk"], "walk")
+  odd.add(["fog", "calm", "dawn"], "sleep")
+  odd
+}
+
+fn chained_odd_outings() -> Chain {
+  Chain.checked(odd_outings(), [weather(), plans("walk")], 3) else panic("three cases are odd")
+}
+
+test "the cases that the tables don't get right are the exceptions, if that many are allowed" {
+  chain = chained_odd_outings()
+  expect heading(chain.exceptions) == "sky, wind, time -> plan"
+  expect chain.exceptions.rows.map((values, outcome) => (values + [outcome]).join(" "))
+    == ["rain gale noon sail", "sun calm dusk walk", "fog calm dawn sleep"]
+  expect chain.cells() == 3 * 4 + 27
+  expect Chain.checked(odd_outings(), chain.tables, 2) is none
+}
+
+test "the check rejects exceptions that save nothing" {
+  original = table_of(["sky plan", "sun walk", "rain read"])
+  expect Chain.checked(original, [table_of(["sky plan", "sun walk"])], 1) is none
+}
+
+test "an exception is answered as specified, and speaks for no other case" {
+  chain = chained_odd_outings()
+  expect chain.answer(["rain", "gale", "noon"]) == :specified("sail")
+  expect chain.answer(["rain", "calm", "noon"]) == :specified("read")
+  expect chain.answer(["sun", "calm", "dusk"]) == :specified("walk")
+  expect chain.answer(["sun", "gale", "dusk"]) == :unanswered
+  expect chain.answer(["fog", "calm", "dawn"]) == :specified("sleep")
+  expect chain.answer(["fog", "gale", "dawn"]) == :unanswered
+}
+
+test "an exception doesn't mark the row that it would reach" {
+  expect chained_odd_outings().inferring_rows().keys() == [["wet", "night"]]
+}
+
+test "an exception adds nothing to what a split saves" {
+  expect chained_odd_outings().savings() == [3]
+}
+
+test "naming leaves the exceptions as they are" {
+  var chain = chained_odd_outings()
+  chain.name_category("weather", "outlook")
+  chain.name_value("outlook", "wet", "fog")  // An exception has this value too.
+  expect chain.exceptions == chained_odd_outings().exceptions
+  expect chain.answer(["fog", "calm", "dawn"]) == :specified("sleep")
+  expect chain.answer(["fog", "calm", "noon"]) == :unanswered
 }

@@ -124,7 +124,8 @@ spec fn Chain.wanted(self, at: Int, values: [Text]) -> [Text?] {
   link.inputs.map(column => column_value(@tables, at, @original, values, column.name))
 }
 
-// How many specified cases reach each row of the last table.
+// How many specified cases reach each row of the last table. That includes the exceptions, which
+// would otherwise look like gaps.
 fn Chain.count_specified(self) -> Map<List<Text>, Int> {
   claim every key: List<Text> {
     (result.get(key) else 0) == @specified_cases(key, @original.rows.size).size
@@ -138,7 +139,7 @@ fn Chain.count_specified(self) -> Map<List<Text>, Int> {
     }
 
     values = @original.rows.key_at(case)
-    known = look_up(@tables, @original, values) else panic("every specified case reaches a row")
+    known = look_up(@tables, @original, values) else continue  // An exception may reach no row.
     reached: List<Text> = last.inputs.map(column => known[column.name])
     prove @reaches(values, reached)
     prove every key: List<Text> { @reaches(values, key) == (key == reached) }

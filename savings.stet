@@ -5,13 +5,14 @@ part of chain
 // Whether undoing any one split would add at least `min_saving` cells, and the chain as a whole
 // saves that many if it saves any. An input that's left out has no table, so it only shows there.
 pub spec fn Chain.saves_at_least(self, min_saving: Int) -> Bool {
-  total = cell_count(@original) - @tables.sum(link => cell_count(link))
+  total = cell_count(@original) - total_cells(@tables, @exceptions)
   (total == 0 or total >= min_saving)
     and every at in 0..@tables.size - 1 { @saving_of(at) >= min_saving }
 }
 
 // The cells that would be added if one table did the work of table `at` and the table that reads
-// it. That table would have a row for each combination of values that a specified case has.
+// it. That table would have a row for each combination of values that a specified case has,
+// leaving out the exceptions.
 spec fn Chain.saving_of(self, at: Int) -> Int {
   link = @tables.get(at) else return 0
   reader = @tables.first_where(other => other.reads(link.output.name)) else return 0
@@ -23,11 +24,19 @@ spec fn Chain.saving_of(self, at: Int) -> Int {
     - cell_count(reader)
 }
 
-// How many different rows these columns have, in the first `count` specified cases.
+// How many different rows these columns have, in the first `count` specified cases. An exception
+// has no row in the linked tables.
 spec fn Chain.distinct_rows(self, names: [Text], count: Int) -> Int {
   if count <= 0 { return 0 }
-  is_repeat = any earlier in 0..count - 1 { @row_in(names, earlier) == @row_in(names, count - 1) }
-  @distinct_rows(names, count - 1) + if is_repeat { 0 } else { 1 }
+  is_repeat = any earlier in 0..count - 1 {
+    @is_regular(earlier) and @row_in(names, earlier) == @row_in(names, count - 1)
+  }
+
+  @distinct_rows(names, count - 1) + if @is_regular(count - 1) and not is_repeat { 1 } else { 0 }
+}
+
+spec fn Chain.is_regular(self, case: Int) -> Bool {
+  0 <= case < @original.rows.size and not @exceptions.rows.has(@original.rows.key_at(case))
 }
 
 spec fn Chain.row_in(self, names: [Text], case: Int) -> [Text?] {
@@ -84,8 +93,9 @@ fn Chain.count_distinct_rows(self, groups: [List<Text>]) -> List<Int> {
   for case in 0..@original.rows.size {
     invariant every at, names in groups { @has_rows(seen[at], names, case) }
 
-    known = look_up(@tables, @original, @original.rows.key_at(case))
-      else panic("every specified case reaches a row")
+    values = @original.rows.key_at(case)
+    if @exceptions.rows.has(values) { continue }
+    known = look_up(@tables, @original, values) else panic("every other case reaches a row")
     for at, names in groups {
       invariant every other in 0..groups.size {
         @has_rows(seen[other], groups[other], if other < at { case + 1 } else { case })
@@ -105,6 +115,6 @@ fn Chain.count_distinct_rows(self, groups: [List<Text>]) -> List<Int> {
 // Whether `rows` holds the rows that these columns have in the first `count` specified cases.
 spec fn Chain.has_rows(self, rows: Set<List<Str?>>, names: [Text], count: Int) -> Bool {
   rows.size == @distinct_rows(names, count) and every row: List<Str?> {
-    rows.has(row) == any case in 0..count { @row_in(names, case) == row }
+    rows.has(row) == any case in 0..count { @is_regular(case) and @row_in(names, case) == row }
   }
 }

@@ -280,7 +280,7 @@ spec fn Chain.specified_cases(self, key: [Text], count: Int) -> [List<Text>] {
 
   if not (0 < count <= @original.rows.size) { return [] }
   values = @original.rows.key_at(count - 1)
-  if @reaches(values, key) {
+  if lookup.is_answered(@tables, @original, values) and @reaches(values, key) {
     @specified_cases(key, count - 1) + [values]
   } else {
     @specified_cases(key, count - 1)

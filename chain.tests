@@ -255,3 +255,63 @@ test "naming leaves the exceptions as they are" {
   expect chain.answer(["fog", "calm", "dawn"]) == :specified("sleep")
   expect chain.answer(["fog", "calm", "noon"]) == :unanswered
 }
+
+test "a program can learn what each exception overrides, and which inputs only they read" {
+  chain = chained_odd_outings()
+  expect chain.overrides() == [
+    Override { values: ["rain", "gale", "noon"], outcome: "sail", tables_give: "read" },
+    Override { values: ["sun", "calm", "dusk"], outcome: "walk", tables_give: none },
+    Override { values: ["fog", "calm", "dawn"], outcome: "sleep", tables_give: none },
+  ]
+  expect chain.unused_inputs().is_empty()
+  expect chain.exception_only_inputs().map(column => column.name) == ["wind"]
+  expect chained_outings().exception_only_inputs().is_empty()
+}
+
+test "the report begins with the exceptions" {
+  expect chained_odd_outings().report() == """
+    Exceptions, which override the tables below:
+    sky   wind  time  ->  plan
+    rain  gale  noon  ->  sail   (the tables give read)
+    sun   calm  dusk  ->  walk   (the tables give no answer)
+    fog   calm  dawn  ->  sleep  (the tables give no answer)
+
+    sky   ->  weather
+    sun   ->  dry
+    rain  ->  wet
+    snow  ->  wet
+
+    weather  time   ->  plan
+    dry      dawn   ->  walk
+    dry      noon   ->  walk
+    dry      night  ->  read
+    wet      dawn   ->  read
+    wet      noon   ->  read
+    wet      dusk   ->  read
+    wet      night  ->  read  (*)
+
+    (*) This row also answers cases that were unspecified. Those answers are inferred.
+    Inputs that only the exceptions read: wind
+    Cells: 39, from 88
+
+    """
+}
+
+test "the mark can't be mistaken for an exception's text" {
+  (header, usual, odd) = each(
+    ("sky(*) plan", "walk", "fog read"),
+    ("sky plan", "walk", "fog(*) read"),
+    ("sky plan", "walk", "fog read(*)"),
+    ("sky plan", "walk(*", "fog read"),
+  )
+
+  original = table_of([header, "sun {usual}", "rain {usual}", odd])
+  chain = Chain.checked(original, [table_of(["plan", usual])], 1) else panic("only fog is odd")
+  expect chain.unused_mark() == "(**)"
+}
+
+test "without exceptions, an input that isn't needed makes no difference to the mark" {
+  original = table_of(["sky(*) plan", "sun walk", "rain walk"])
+  chain = Chain.checked(original, [table_of(["plan", "walk"])], 1) else panic("it's always walk")
+  expect chain.unused_mark() == "(*)"
+}

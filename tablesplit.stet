@@ -15,6 +15,7 @@ pub type Column = decision_table.Column
 pub type TableError = decision_table.TableError
 pub type Chain = chain.Chain
 pub type Answer = chain.Answer
+pub type Override = chain.Override
 pub type NameError = chain.NameError
 pub type CsvError = from_csv.CsvError
 pub type CsvProblem = from_csv.CsvProblem

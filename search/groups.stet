@@ -10,13 +10,16 @@ pub data Group { members: List<Int>, category_count: Int, saving: Int }
 // Returns the groups of up to `max_size` fields that save cells, with the largest saving first.
 // Ties go to the group with fewer categories, and then to the leftmost.
 pub fn ranked_groups(node: Node, max_size: Int) -> List<Group> {
-  whole = Partition.joint([], node.row_count())
-  var tails: List<Partition> = [whole]
-  for field in reverse node.fields { tails.push(tails[tails.size - 1].refined_by(field.values)) }
-  tails.reverse()
-
   var groups = List<Group>()
-  Survey { node, max_size, tails }.extend([], whole, whole, edit groups)
+  columns = node.fields.map(field => field.values)
+  visit_groups(columns, node.row_count(), max_size, (members, combinations, contexts) => {
+    merged = merge(combinations, contexts, node.outcomes)
+    saved = saving(node, members.size, combinations.count, merged)
+    if saved > 0 {
+      groups.push(Group { members, category_count: merged.categories.count, saving: saved })
+    }
+  })
+
   groups.sorted_by(group => (-group.saving, group.category_count))
 }
 
@@ -30,33 +33,44 @@ pub fn merge_group(node: Node, members: [Int]) -> Merge {
   )
 }
 
-// `tails[at]` is the joint value of the fields from `at` on. With those, a group's contexts take
-// one pass over the rows, however wide the table is.
-type Survey { node: read Node, max_size: Int, tails: List<Partition> }
+// Calls `visit` for each group of up to `max_size` columns, from the left. It's given the group's
+// positions, the joint value of its columns, and that of all the others.
+pub fn visit_groups(
+  columns: [Partition],
+  row_count: Int,
+  max_size: Int,
+  visit: fn([Int], Partition, Partition),
+) {
+  whole = Partition.joint([], row_count)
+  var tails: List<Partition> = [whole]
+  for column in reverse columns { tails.push(tails[tails.size - 1].refined_by(column)) }
+  tails.reverse()
 
-// Adds the groups that begin with `members`. `inside` is the joint value of those fields, and
-// `skipped` is that of the other fields to the left of the last one.
+  Survey { columns, max_size, tails }.extend([], whole, whole, visit)
+}
+
+// `tails[at]` is the joint value of the columns from `at` on. With those, a group's contexts take
+// one pass over the rows, however wide the table is.
+type Survey { columns: [Partition], max_size: Int, tails: List<Partition> }
+
+// Visits the groups that begin with `members`. `inside` is the joint value of those columns, and
+// `skipped` is that of the other columns to the left of the last one.
 fn Survey.extend(
   self,
   members: [Int],
   inside: Partition,
   take skipped: Partition,
-  edit groups: List<Group>,
+  visit: fn([Int], Partition, Partition),
 ) {
   first = if members.last() is some(last) { last + 1 } else { 0 }
-  for next in first..@node.fields.size {
-    values = @node.fields[next].values
+  for next in first..@columns.size {
     larger = members + [next]
-    combinations = inside.refined_by(values)
-    merged = merge(combinations, skipped.refined_by(@tails[next + 1]), @node.outcomes)
-    saved = saving(@node, larger.size, combinations.count, merged)
-    if saved > 0 {
-      groups.push(Group { members: larger, category_count: merged.categories.count, saving: saved })
-    }
+    combinations = inside.refined_by(@columns[next])
+    visit(larger, combinations, skipped.refined_by(@tails[next + 1]))
 
-    // allow(may-not-terminate): each level adds a field that is further to the right.
-    if larger.size < @max_size { @extend(larger, combinations, copy skipped, edit groups) }
-    skipped = skipped.refined_by(values)
+    // allow(may-not-terminate): each level adds a column that is further to the right.
+    if larger.size < @max_size { @extend(larger, combinations, copy skipped, visit) }
+    skipped = skipped.refined_by(@columns[next])
   }
 }
 

@@ -7,6 +7,8 @@ import csv
 import ./chain
 import ./decision_table
 import ./from_csv
+import ./search/exceptions
+import ./search/node { Node }
 import ./search/numbering
 import ./search/search
 
@@ -21,23 +23,60 @@ pub type CsvError = from_csv.CsvError
 pub type CsvProblem = from_csv.CsvProblem
 
 pub type Positive = Int where it >= 1
+pub type Count = Int where it >= 0
 
 // Splits a table into a chain of smaller ones, trying every group of up to `max_group_size`
 // columns. A group can include categories, so a category may stand for more inputs than that.
 //
 // A split is kept only if it saves at least `min_saving` cells, so raise that for fewer categories
 // to name. If none is kept, the chain has one table.
-pub fn split(original: Table, max_group_size: Positive = 3, min_saving: Positive = 1) -> Chain {
+//
+// Up to `max_exceptions` specified cases may be set aside as exceptions, if that leaves fewer cells
+// in all than there would be with none.
+pub fn split(
+  original: Table,
+  max_group_size: Positive = 3,
+  min_saving: Positive = 1,
+  max_exceptions: Count = 0,
+) -> Chain {
   claim identical(result.original, original)
   claim result.saves_at_least(min_saving)
+  claim result.exceptions.rows.size <= max_exceptions
 
+  exact = split_exactly(original, max_group_size, min_saving)
+  if max_exceptions == 0 { return exact }
+
+  // The total has to be less than it is with no exceptions, and to meet the minimum saving.
+  max_cells = min(exact.cells() - 1, original.cells() - min_saving)
+  whole = numbering.to_node(original)
+  root = exceptions.find_with_exceptions(
+    whole, max_group_size, min_saving, max_exceptions, max_cells,
+  ) else return exact
+  linked = to_chain(root, original, min_saving, max_exceptions)
+  if linked.exceptions.rows.is_empty() or linked.cells() > max_cells {
+    panic("exceptions are only proposed if they save cells")
+  }
+
+  linked
+}
+
+fn split_exactly(original: Table, max_group_size: Int, min_saving: Int) -> Chain {
   whole = numbering.to_node(original)
   kept = search.find_splits(whole, max_group_size, min_saving)
 
   // Undoing a split can add cells, so what's left may no longer be worth having.
   root = if whole.total_cells() - kept.total_cells() >= min_saving { kept } else { whole }
-  linked = Chain.checked(original, numbering.to_tables(root, original))
-    else panic("the search keeps every outcome, and only makes splits that save cells")
+  to_chain(root, original, min_saving, max_exceptions: 0)
+}
+
+// Checks what a search proposes.
+fn to_chain(root: Node, original: Table, min_saving: Int, max_exceptions: Int) -> Chain {
+  claim identical(result.original, original)
+  claim result.saves_at_least(min_saving)
+  claim result.exceptions.rows.size <= max_exceptions
+
+  linked = Chain.checked(original, numbering.to_tables(root, original), max_exceptions)
+    else panic("the search misses no more cases than it may, and only makes splits that save cells")
   if not linked.check_savings(min_saving) { panic("a split that saves too few cells is undone") }
   linked
 }

@@ -13,7 +13,13 @@ pub type Source =
 
 // Drops repeated rows. Rows that agree in every field have to have the same outcome.
 pub fn Node.new(fields: [Field], outcomes: Partition) -> Node {
-  rows = joint_values(fields, outcomes.ids.size).first_rows()
+  select_rows(fields, outcomes, joint_values(fields, outcomes.ids.size).first_rows())
+}
+
+// Keeps just these rows.
+pub fn Node.select(self, rows: [Int]) -> Node { select_rows(@fields, @outcomes, rows) }
+
+fn select_rows(fields: [Field], outcomes: Partition, rows: [Int]) -> Node {
   Node {
     fields: fields.map(field => Field { source: field.source, values: field.values.select(rows) }),
     outcomes: outcomes.select(rows),

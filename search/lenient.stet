@@ -1,0 +1,180 @@
+// Merges the value combinations of a group of columns even if a few cases disagree. Those cases are
+// *outvoted*, since a category takes the commonest outcome in each context.
+//
+// merge.stet explains the other terms. Here each row is a case of the original, so several rows may
+// have the same combination and context.
+
+import ./merge { merge }
+import ./partition { Partition }
+import ./tally { Tally, tally_outcomes }
+
+// At each level of leniency, two categories may merge if at most one in this many of the cases that
+// they can compare is outvoted. The last level takes any merge.
+pub const levels: List<Int> = [32, 16, 8, 4, 2, 1]
+
+// A table with many thousands of categories would take time in the square of its rows. So where a
+// pass would compare more tallies than this, only the largest categories take others in.
+const max_comparisons = 10_000_000
+
+pub data LenientMerge {
+  categories: Partition,  // The category of each combination.
+  rows_left: Int,
+  // How many cases the merge outvotes. With three outcomes or more, it's an estimate.
+  outvoted: Int,
+}
+
+// The votes of a category's cases, with each context at most once.
+data Profile { combinations: List<Int>, entries: List<Entry> }
+data Entry { context: Int, tally: Tally }
+
+// Where a category keeps its entry for one context.
+data Seat { category: Int, at: Int }
+
+// How many cases two profiles can compare, and how many of those a merge would outvote.
+data Clash { compared: Int = 0, outvoted: Int = 0 }
+
+// Returns a merge for each of the first `level_count` levels. Each goes on from the one before, so
+// `budget`, which is how many cases may be outvoted, goes to the most convincing merges.
+pub fn merge_leniently(
+  combinations: Partition,
+  contexts: Partition,
+  outcomes: Partition,
+  level_count: Int,
+  budget: Int,
+) -> List<LenientMerge> {
+  var profiles = merge_strictly(combinations, contexts, outcomes)
+  var merges = List<LenientMerge>(), budget_left = budget
+  for one_in in levels[..level_count] {
+    loop {
+      before = profiles.size
+      profiles = merge_once(profiles, contexts.count, one_in, edit budget_left)
+      if profiles.size == before { break }
+    }
+
+    var ids = List.filled(combinations.count, 0)
+    for category, profile in profiles {
+      for id in profile.combinations { ids[id] = category }
+    }
+
+    merges.push(LenientMerge {
+      categories: Partition { ids, count: profiles.size },
+      rows_left: profiles.sum(profile => profile.entries.size),
+      outvoted: budget - budget_left,
+    })
+  }
+
+  merges
+}
+
+// Merges the combinations whose commonest outcomes never conflict.
+fn merge_strictly(
+  combinations: Partition,
+  contexts: Partition,
+  outcomes: Partition,
+) -> List<Profile> {
+  pairs = combinations.refined_by(contexts)
+  rows = pairs.first_rows()
+  commonest = tally_outcomes(pairs, outcomes).map(tally => tally.outcome)
+  merged = merge(combinations.select(rows), contexts.select(rows), Partition {
+    ids: commonest,
+    count: outcomes.count,
+  })
+
+  categories = merged.categories.select(pairs.ids)
+
+  var profiles = List.filled(categories.count, Profile { combinations: [], entries: [] })
+  for row in combinations.first_rows() {
+    profiles[categories.ids[row]].combinations.push(combinations.ids[row])
+  }
+
+  rows_left = categories.refined_by(contexts)
+  tallies = tally_outcomes(rows_left, outcomes)
+  for id, row in rows_left.first_rows() {
+    profiles[categories.ids[row]].entries.push(Entry {
+      context: contexts.ids[row],
+      tally: tallies[id],
+    })
+  }
+
+  profiles
+}
+
+// Adds each profile to the category that it clashes with least, or else starts a category with it.
+// Those with the most cases go first, as they're the likeliest to show the rule.
+fn merge_once(
+  take profiles: List<Profile>,
+  context_count: Int,
+  one_in: Int,
+  edit budget: Int,
+) -> List<Profile> {
+  profiles.sort_by_int(profile => -profile.entries.sum(entry => entry.tally.cases))
+  open_count = max_comparisons.ceil_div(max(profiles.sum(profile => profile.entries.size), 1))
+
+  var categories = List<Profile>(), seats = List.filled(context_count, List<Seat>())
+  var clashes = List.filled(profiles.size, Clash {})
+  for profile in take profiles {
+    closest = closest_category(profile, categories, seats, edit clashes, one_in, budget)
+    if closest is some((chosen, outvoted)) {
+      budget -= outvoted
+      edit category = categories[chosen]
+      category.combinations.extend(profile.combinations)
+      for entry in profile.entries {
+        if seats[entry.context].first_where(seat => seat.category == chosen) is some(seat) {
+          category.entries[seat.at].tally.add(entry.tally)
+        } else {
+          seats[entry.context].push(Seat { category: chosen, at: category.entries.size })
+          category.entries.push(entry)
+        }
+      }
+    } else {
+      if categories.size < open_count {
+        for at, entry in profile.entries {
+          seats[entry.context].push(Seat { category: categories.size, at })
+        }
+      }
+
+      categories.push(profile)
+    }
+  }
+
+  categories
+}
+
+// Returns the category, and how many cases joining it would outvote. `clashes` has an empty clash
+// for each category, before the call and after it.
+fn closest_category(
+  profile: Profile,
+  categories: [Profile],
+  seats: [List<Seat>],
+  edit clashes: List<Clash>,
+  one_in: Int,
+  budget: Int,
+) -> (Int, Int)? {
+  var met = List<Int>()
+  for entry in profile.entries {
+    for seat in seats[entry.context] {
+      other = categories[seat.category].entries[seat.at].tally
+      edit clash = clashes[seat.category]
+      if clash.compared == 0 { met.push(seat.category) }
+      clash.compared += min(entry.tally.cases, other.cases)
+      clash.outvoted += entry.tally.outvoted_with(other)
+    }
+  }
+
+  var closest: Int? = none, mildest = Clash {}
+  for category in met {
+    clash = replace(edit clashes[category], Clash {})
+    is_allowed = clash.outvoted <= budget and clash.outvoted * one_in <= clash.compared
+    if is_allowed and (closest is none or clash.is_milder_than(mildest)) {
+      closest = category
+      mildest = clash
+    }
+  }
+
+  (try closest, mildest.outvoted)
+}
+
+// Whether it outvotes a smaller share of its cases, or the same share of more.
+fn Clash.is_milder_than(self, other: Clash) -> Bool {
+  (@outvoted * other.compared, other.compared) < (other.outvoted * @compared, @compared)
+}

@@ -1,0 +1,129 @@
+// Looks for odd cases, by splitting a table with lenient merges and seeing which are outvoted.
+
+import ./groups { visit_groups }
+import ./lenient { LenientMerge, levels, merge_leniently }
+import ./node { Node, table_cells }
+import ./partition { Partition }
+import ./tally { tally_outcomes }
+
+// How many first steps to go on from, at each level of leniency.
+const starts_per_level = 3
+
+// Returns sets of up to `budget` rows that may be worth setting aside, with the smallest first.
+//
+// Too strict a merge misses odd cases, and too lenient a one takes a real difference for some. Only
+// a proper split can tell which is which, so every level is tried, and every step gives a set.
+pub fn suspect_sets(original: Node, max_size: Int, budget: Int) -> List<List<Int>> {
+  hunt = Hunt { original, max_size, budget }
+  start = hunt.sketch(original.fields.map(field => field.values))
+  var sets = Set<List<Int>>()
+  hunt.explore(start, List.filled_by(levels.size, level => level), starts_per_level, edit sets)
+  sets.keys().sorted_by(set => set.size)
+}
+
+type Hunt { original: read Node, max_size: Int, budget: Int }
+
+// The last table of a split that's under way. Its columns keep a row for each case, so that each
+// has a vote, and `cells` counts the cases that agree in every column as one row.
+data Sketch { columns: List<Partition>, cells: Int, outvoted: List<Int> }
+
+// A group to split off, the level to merge it at, and the cells that would replace a sketch's.
+data Step { members: List<Int>, level: Int, cells: Int }
+
+// Takes the best `width` steps for each of the levels, and then keeps taking the best one. Levels
+// often choose alike, and share the work for as long as they do.
+fn Hunt.explore(self, sketch: Sketch, at_levels: [Int], width: Int, edit sets: Set<List<Int>>) {
+  ranked = @ranked_steps(sketch, at_levels[at_levels.size - 1] + 1)
+  var choosers = Map<Step, List<Int>>()
+  for level in at_levels {
+    for step in ranked[level].first_items(width) { choosers.get_or_insert(step, []).push(level) }
+  }
+
+  for step, chosen_at in choosers {
+    next = @after(sketch, step)
+
+    // The merge only had an estimate to keep within the budget.
+    if next.outvoted.size > @budget { continue }
+    if not next.outvoted.is_empty() { sets.add(next.outvoted) }
+
+    // allow(may-not-terminate): each step leaves fewer cells in the sketch.
+    @explore(next, chosen_at, 1, edit sets)
+  }
+}
+
+fn Hunt.sketch(self, take columns: List<Partition>) -> Sketch {
+  rows = Partition.joint(columns, @original.row_count())
+  tallies = tally_outcomes(rows, @original.outcomes)
+  var outvoted = List<Int>()
+  for case, outcome in @original.outcomes.ids {
+    if outcome != tallies[rows.ids[case]].outcome { outvoted.push(case) }
+  }
+
+  Sketch { cells: table_cells(rows.count, columns.size), columns, outvoted }
+}
+
+// For each level, the steps that save cells and are at most that lenient, with the best first.
+fn Hunt.ranked_steps(self, sketch: Sketch, level_count: Int) -> List<List<Step>> {
+  var ranked = List.filled(level_count, List<Step>())
+  visit_groups(
+    sketch.columns,
+    @original.row_count(),
+    @max_size,
+    (members, combinations, contexts) => {
+      var best: Step? = none
+      for level, merged in @merges(sketch, combinations, contexts, level_count) {
+        if @cells_after(sketch, members.size, merged) is some(cells)
+            and cells < (best?.cells else sketch.cells) {
+          best = Step { members, level, cells }
+        }
+
+        if best is some(step) { ranked[level].push(step) }
+      }
+    },
+  )
+
+  ranked.map(steps => steps.sorted_by(step => step.cells))
+}
+
+fn Hunt.merges(
+  self,
+  sketch: Sketch,
+  combinations: Partition,
+  contexts: Partition,
+  level_count: Int,
+) -> List<LenientMerge> {
+  merge_leniently(
+    combinations,
+    contexts,
+    @original.outcomes,
+    level_count,
+    @budget - sketch.outvoted.size,
+  )
+}
+
+// Each case that's outvoted counts as an exception. It's none if nothing was merged.
+fn Hunt.cells_after(self, sketch: Sketch, size: Int, merged: LenientMerge) -> Int? {
+  others = sketch.columns.size - size
+  combination_count = merged.categories.ids.size
+  exceptions = table_cells(merged.outvoted, @original.fields.size)
+  if merged.categories.count == 1 { return exceptions + table_cells(merged.rows_left, others) }
+  if merged.categories.count == combination_count { return none }
+  exceptions + table_cells(merged.rows_left, others + 1) + table_cells(combination_count, size)
+}
+
+// Works the step's merge out again, since keeping one for every group would take too much memory.
+fn Hunt.after(self, sketch: Sketch, step: Step) -> Sketch {
+  var columns = List<Partition>()
+  for at, column in sketch.columns {
+    if not step.members.has(at) { columns.push(column) }
+  }
+
+  combinations = Partition.joint(step.members.map(at => sketch.columns[at]), @original.row_count())
+  contexts = Partition.joint(columns, @original.row_count())
+  categories = @merges(sketch, combinations, contexts, step.level + 1)[step.level].categories
+  if categories.count > 1 {
+    columns.insert(step.members[0], categories.select(combinations.ids))
+  }
+
+  @sketch(columns)
+}

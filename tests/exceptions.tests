@@ -1,5 +1,6 @@
 // Tables with one-off rows, and the exceptions that `split` finds in them.
 
+import random
 import ../samples { every_case, heading, words_of }
 import ../tablesplit { Chain, Override, Table, split }
 
@@ -101,6 +102,25 @@ test "odd rows are found among gaps, and don't spoil what is inferred" {
   gaps = insurer_cases().filter(values => not original.rows.has(values))
   expect gaps.size == 129
   for values in gaps { expect chain.answer(values) == :inferred(usual_band(values)) }
+}
+
+test "scattered odd rows are found wherever they are" {
+  var rng = random.new(each(1..=5)), odd = Set<Int>()
+  gaps = each(0.0, 0.3)
+  while odd.size < 12 { odd.add(rng.between(1, 648)) }
+
+  original = insurer((number, values) => {
+    usual = usual_band(values)
+    if odd.has(number) {
+      return if usual == "band2" { "band3" } else { "band2" }
+    }
+
+    if rng.chance(gaps) { none } else { usual }
+  })
+
+  chain = split(original, max_exceptions: 20)
+  expect exception_numbers(chain) == odd.keys().sorted()
+  expect chain.cells() <= 209
 }
 
 // This is README.md's table.

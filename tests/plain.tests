@@ -34,11 +34,13 @@ pub fn count_cells(tables: [Table]) -> Int {
   cells
 }
 
-pub fn check_answers(chain: Chain, specified: Map<List<Text>, Text>) {
+pub fn check_answers(chain: Chain, specified: Map<List<Text>, Text>, max_exceptions: Int = 0) {
+  expect chain.exceptions.rows.size <= max_exceptions
   for values in all_cases(chain.original) {
     found = read_off(chain, "outcome", values)
     if specified.get(values) is some(outcome) {
-      expect found == outcome and chain.answer(values) == :specified(outcome)
+      expect chain.exceptions.rows.get(values) == if found == outcome { none } else { outcome }
+      expect chain.answer(values) == :specified(outcome)
     } else if found is some(outcome) {
       expect chain.answer(values) == :inferred(outcome)
     } else {
@@ -75,6 +77,7 @@ fn joined_cells(chain: Chain, link: Table, reader: Table) -> Int {
     .filter(name => name != link.output.name)
   var rows = Set<List<Text>>()
   for values, _ in chain.original.rows {
+    if chain.exceptions.rows.has(values) { continue }
     rows.add(names.map(name => read_off(chain, name, values) else panic("this case is specified")))
   }
 

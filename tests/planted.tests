@@ -48,6 +48,20 @@ pub fn any_table(seed: u64, is_complete: Bool = false) -> Planted {
   assemble(sizes, Map.of_pairs(specified), cells, pool[0].depth)
 }
 
+// One of those tables, with up to three more cases that are changed or added. Some of them have a
+// value or an outcome that no other case has.
+pub fn with_odd_cases(seed: u64) -> Planted {
+  made = any_table(seed)
+  sizes = made.original.inputs.map(column => column.values.size)
+  var rng = random.new(~seed), specified = copy made.specified
+  for _ in 0..3 {
+    values = sizes.map(size => "#{if rng.chance(0.05) { size } else { rng.below(size) }}")
+    specified[values] = "{rng.below(5)}"
+  }
+
+  assemble(sizes, specified, made.cells, made.depth)
+}
+
 // Has every case of four or five inputs. Each hidden table is a Latin square, so every input
 // matters in every case, and nothing merges by chance.
 pub fn nested_table(seed: u64) -> Planted {

@@ -25,6 +25,22 @@ fn parse_table(block: Str) -> Printed {
   Printed { inputs: lines[0][..arrow], output: lines[0][arrow + 1], rows }
 }
 
+// Each exception's outcome and remark. There are none if the block is an ordinary table.
+fn parse_exceptions(block: Str, names: [Text]) -> Map<List<Text>, (Text, Text)> {
+  rest = block.strip_prefix("Exceptions, which override the tables below:\n") else return Map()
+  lines = rest.lines().map(cells_in)
+  arrow = names.size
+  expect lines[0] == names + ["->", "outcome"] and lines.size > 1
+
+  var exceptions = Map<List<Text>, (Text, Text)>()
+  for cells in lines[1..] {
+    expect cells.size == arrow + 3 and cells[arrow] == "->"
+    exceptions[cells[..arrow]] = (cells[arrow + 1], cells[arrow + 2])
+  }
+
+  exceptions
+}
+
 // The row of the last table that a case leads to.
 fn trace_case(printed: [Printed], names: [Text], values: [Text]) -> PrintedRow? {
   var known = Map<Text, Text>(), reached: PrintedRow? = none
@@ -42,13 +58,17 @@ fn trace_case(printed: [Printed], names: [Text], values: [Text]) -> PrintedRow? 
 fn check_report(chain: Chain, specified: Map<List<Text>, Text>) {
   report = chain.report()
   blocks = report.split_text("\n\n").list()
-  printed = blocks[..blocks.size - 1].map(parse_table)
   names = chain.original.inputs.map(column => column.name)
+  exceptions = parse_exceptions(blocks[0], names)
+  printed = blocks[min(exceptions.size, 1)..blocks.size - 1].map(parse_table)
 
   var guesses = Set<PrintedRow>()
   for values in plain.all_cases(chain.original) {
     reached = trace_case(printed, names, values)
-    if specified.get(values) is some(outcome) {
+    if exceptions.get(values) is some((outcome, remark)) {
+      expect specified.get(values) == outcome and reached?.outcome != outcome
+      expect remark == "(the tables give {reached?.outcome else "no answer"})"
+    } else if specified.get(values) is some(outcome) {
       expect reached?.outcome == outcome
     } else if reached is some(row) {
       expect row.is_marked and chain.answer(values) == :inferred(row.outcome)
@@ -66,9 +86,11 @@ fn check_report(chain: Chain, specified: Map<List<Text>, Text>) {
   }
 
   unused = names.filter(name => not printed.any(link => link.inputs.has(name)))
-  if not unused.is_empty() { notes.push("Inputs that aren't needed: {unused.join(", ")}") }
+  kind = if exceptions.is_empty() { "aren't needed" } else { "only the exceptions read" }
+  if not unused.is_empty() { notes.push("Inputs that {kind}: {unused.join(", ")}") }
 
-  cells = printed.sum(link => link.rows.size * (link.inputs.size + 1))
+  cells = exceptions.size * (names.size + 1)
+    + printed.sum(link => link.rows.size * (link.inputs.size + 1))
   notes.push("Cells: {cells}, from {specified.size * (names.size + 1)}")
   expect blocks[blocks.size - 1] == "{notes.join("\n")}\n"
 }
@@ -79,8 +101,15 @@ test "the printed tables give every answer, and mark just the rows that guess" (
 }
 
 test "naming every category and value changes no answer and no mark" (seed: u64) {
-  made = planted.any_table(seed)
-  before = split(made.original)
+  check_naming(planted.any_table(seed), max_exceptions: 0)
+}
+
+test "a report with exceptions gives every answer, also after naming" (seed: u64, limit: u8) {
+  check_naming(planted.with_odd_cases(seed), max_exceptions: Int(limit))
+}
+
+fn check_naming(made: planted.Planted, max_exceptions: Int) {
+  before = split(made.original, max_exceptions: max_exceptions)
   var chain = copy before
   for at, link in before.tables[..before.tables.size - 1] {
     chain.name_category(link.output.name, "idea {at}")

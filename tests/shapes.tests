@@ -1,6 +1,7 @@
 // Checks `split` on tables whose inputs and hidden categories differ from one run to the next.
 
-import ../tablesplit { Chain, split }
+import ../samples { heading }
+import ../tablesplit { Chain, Table, split }
 import ./plain
 import ./planted
 
@@ -77,4 +78,59 @@ test "the generated tables have every width, and lead to nested chains with gaps
   nested = made.filter(one => one.depth >= 3).map(one => split(one.original))
   expect nested.count(chain => has_nested_category(chain) and chain.inferring_rows().size > 0) >= 5
   expect any seed in 0..10 { planted.nested_table(u64(seed)).depth == 4 }
+}
+
+test "a table with odd cases keeps its outcomes, and has just its guesses marked" (
+  seed: u64,
+  size: GroupSize,
+  extra: u8?,
+  limit: u8,
+) {
+  made = planted.with_odd_cases(seed)
+  min_saving = min_saving_for(extra)
+  chain = split(made.original, size, min_saving, Int(limit))
+  plain.check_answers(chain, made.specified, Int(limit))
+  plain.check_that_each_category_merges(chain)
+  plain.check_savings(chain, min_saving)
+  expect chain.inferring_rows() == plain.rows_that_infer(chain)
+  expect chain.cells() == plain.count_cells([chain.exceptions] + chain.tables)
+  expect heading(chain.exceptions) == heading(made.original)
+  expect chain.exceptions.rows.keys()
+    == made.specified.keys().filter(values => chain.exceptions.rows.has(values))
+}
+
+test "exceptions are kept only if they save cells, and the rest is split as usual" (
+  seed: u64,
+  size: GroupSize,
+  extra: u8?,
+  limit: u8,
+) {
+  original = planted.with_odd_cases(seed).original
+  min_saving = min_saving_for(extra)
+  chain = split(original, size, min_saving, Int(limit))
+  without = split(original, size, min_saving)
+  if chain.exceptions.rows.is_empty() {
+    expect chain.report() == without.report()
+  } else {
+    expect chain.cells() < without.cells()
+  }
+
+  var rest = Table(original.inputs.map(column => column.name), "outcome")
+  for values, outcome in original.rows {
+    if not chain.exceptions.rows.has(values) { rest.add(values, outcome) }
+  }
+
+  expect chain.tables.map(link => link.rows.entry_list())
+    == split(rest, size, min_saving).tables.map(link => link.rows.entry_list())
+}
+
+// Lower the figure when the search improves.
+test "exceptions save as many cells as they used to, and are of every kind" {
+  chains =
+    List.filled_by(80, seed => split(planted.with_odd_cases(u64(seed)).original, max_exceptions: 6))
+  expect chains.sum(chain => chain.cells()) <= 3618
+
+  odd = chains.filter(chain => not chain.exceptions.rows.is_empty())
+  expect odd.count(chain => chain.tables.size > 1 and chain.inferring_rows().size > 0) >= 5
+  expect odd.any(chain => chain.overrides().any(row => row.tables_give is none))
 }

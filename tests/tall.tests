@@ -43,3 +43,8 @@ test "a tall table is split in good time, however many values its columns have" 
   original = shape.made()
   expect split(original).cells() <= original.cells()
 }
+
+test "a tall table with many outcomes is searched for exceptions in good time" {
+  original = Shape { value_counts: [60_000], outcome_count: 1_000_000, row_count: 60_000 }.made()
+  expect split(original, max_exceptions: 12).cells() == original.cells()
+}

@@ -43,30 +43,47 @@ pub fn split(
   claim result.saves_at_least(min_saving)
   claim result.exceptions.rows.size <= max_exceptions
 
-  exact = split_exactly(original, max_group_size, min_saving)
-  if max_exceptions == 0 { return exact }
-
-  // The total has to be less than it is with no exceptions, and to meet the minimum saving.
-  max_cells = min(exact.cells() - 1, original.cells() - min_saving)
-  whole = numbering.to_node(original)
-  root = exceptions.find_with_exceptions(
-    whole, max_group_size, min_saving, max_exceptions, max_cells,
-  ) else return exact
-  linked = to_chain(root, original, min_saving, max_exceptions)
-  if linked.exceptions.rows.is_empty() or linked.cells() > max_cells {
-    panic("exceptions are only proposed if they save cells")
-  }
-
-  linked
-}
-
-fn split_exactly(original: Table, max_group_size: Int, min_saving: Int) -> Chain {
   whole = numbering.to_node(original)
   kept = search.find_splits(whole, max_group_size, min_saving)
 
   // Undoing a split can add cells, so what's left may no longer be worth having.
   root = if whole.total_cells() - kept.total_cells() >= min_saving { kept } else { whole }
-  to_chain(root, original, min_saving, max_exceptions: 0)
+  exact = to_chain(root, original, min_saving, max_exceptions: 0)
+  try_exceptions(exact, whole, max_group_size, min_saving, max_exceptions)
+}
+
+// `exact` is the chain with no exceptions, and `whole` is its original.
+fn try_exceptions(
+  take exact: Chain,
+  whole: Node,
+  max_group_size: Int,
+  min_saving: Int,
+  max_exceptions: Count,
+) -> Chain {
+  proved require exact.exceptions.rows.is_empty() and exact.saves_at_least(min_saving)
+  claim identical(result.original, (old exact).original)
+  claim result.saves_at_least(min_saving)
+  claim result.exceptions.rows.size <= max_exceptions
+
+  // The chain stays as it is, unless one with exceptions is smaller in all.
+  claim if result.exceptions.rows.is_empty() {
+    identical(result, old exact)
+  } else {
+    result.cells() < (old exact).cells()
+  }
+
+  if max_exceptions == 0 { return exact }
+
+  max_cells = min(exact.cells() - 1, exact.original.cells() - min_saving)
+  root = exceptions.find_with_exceptions(
+    whole, max_group_size, min_saving, max_exceptions, max_cells,
+  ) else return exact
+  linked = to_chain(root, exact.original, min_saving, max_exceptions)
+  if linked.exceptions.rows.is_empty() or linked.cells() > max_cells {
+    panic("exceptions are only proposed if they save cells")
+  }
+
+  linked
 }
 
 // Checks what a search proposes.

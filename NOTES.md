@@ -1,7 +1,9 @@
 # Notes
 
 ## Open questions
-None.
+- **Does a higher limit on exceptions have to do as well as a lower one?** Here each is only held to
+  what a limit of 0 gives. The insurer's table with twelve odd rows takes 411 cells with 0, 352 with
+  4 and 368 with 5. To promise more, `split` would have to search again for each lower limit.
 
 ## Rules that must always hold
 1. Every case that I specified gets exactly my outcome from the chain, be it an exception or not.

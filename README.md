@@ -63,15 +63,49 @@ demo/main.stet does the same for an insurer's table of 243 cases in a CSV file. 
 | `add(values, outcome)` | Specifies a case. It fails if the case already has another outcome. |
 | `mention(values)` | Makes known a value that no specified case has. |
 | `read_csv(text, separator = ',')` | Reads a table whose last column is the outcome. A blank outcome specifies nothing. |
-| `split(table, max_group_size = 3, min_saving = 1)` | Returns a `Chain`. Raise `min_saving`, in cells, to have fewer categories to name. |
+| `split(table, max_group_size = 3, min_saving = 1, max_exceptions = 0)` | Returns a `Chain`. Raise `min_saving`, in cells, to have fewer categories to name. |
 | `chain.tables` | The linked tables, each after those that it reads. The last gives the outcome. |
+| `chain.exceptions` | The table of exceptions, which is read first. It has no rows if there are none. |
+| `chain.overrides()` | Each exception's `values` and `outcome`, and `tables_give`, which is what the linked tables alone would give it, or none. |
 | `chain.answer(values)` | Returns `:specified(outcome)`, `:inferred(outcome)` or `:unanswered`. It fails on a value that the table never mentioned. |
 | `chain.name_category(category, name)`, `chain.name_value(category, label, name)` | Rename a category or one of its values. They fail if the name is in use. |
 | `chain.report()` | The tables as text, with a mark on each row that gives inferred answers. |
-| `chain.inferring_rows()`, `chain.unused_inputs()`, `chain.cells()` | The report's facts, for a layout of your own. |
+| `chain.inferring_rows()`, `chain.unused_inputs()`, `chain.exception_only_inputs()`, `chain.cells()` | The report's facts, for a layout of your own. |
 
 Ask `chain.answer` about a case, and don't look it up in `chain.tables` yourself: a table can't
 tell which of its answers are inferred.
+
+## Exceptions
+A few one-off rows, such as a special deal or a typing mistake, make the categories bend around them.
+Give `max_exceptions`, and `split` may set up to that many specified cases aside and split the rest.
+For the table above, `tablesplit.split(plans, min_saving: 10, max_exceptions: 3).report()` is:
+```text
+Exceptions, which override the tables below:
+sky  wind  day       ->  plan
+sun  calm  Friday    ->  cycle  (the tables give bus)
+sun  calm  Saturday  ->  hike   (the tables give shop)
+sun  calm  Sunday    ->  swim   (the tables give read)
+
+day       ->  plan
+Friday    ->  bus
+Saturday  ->  shop
+Sunday    ->  read  (*)
+
+(*) This row also answers cases that were unspecified. Those answers are inferred.
+Inputs that only the exceptions read: sky, wind
+Cells: 18, from 64
+```
+An exception is answered with its own outcome, as specified, and speaks for no other case. Its cells
+count in the total, and exceptions are kept only if that's then smaller than with none. An insurer's
+table of 648 cases with twelve odd rows takes 411 cells, or 209 with those rows as exceptions.
+
+Allow a few more than you expect. If the limit is too low for all the odd rows, the search picks
+some, and a slightly higher limit may pick worse. If it's a large share of the table, ordinary cases
+may be set aside too, as they are here, since all that counts is the cells.
+
+Any limit above 0 makes `split` about 5 to 25 times as slow. On one core, the insurer's table took
+0.1 s. With 100 odd rows in 19,683 of 9 inputs, it took 2 s with a limit of 100, and 7 s with a limit
+of 12. 900 rows of 12 inputs took 8 s, and 177,147 rows of 11 took 75 s.
 
 ## How it chooses
 A table's cells are its specified rows times its columns, including the outcome's. For each small
@@ -80,6 +114,10 @@ It tries the groups that save the most cells, looks ahead to see which ends smal
 the tables that result. An input that isn't needed is left out. Splits that save less than
 `min_saving` are then undone. If that adds cells, a second search looks for splits that do save
 enough, and `split` can take about three times as long.
+
+To find exceptions, a lenient search merges combinations that nearly agree, and notes the cases that
+are outvoted. It does that at several levels of leniency. Each set of cases is set aside in turn, the
+rest is split as usual, and the smallest total wins. That repeats for as long as it gains.
 
 The search is a heuristic, so a smaller chain may exist. The emptier a table is, the more of its
 combinations merge by chance, so read a category before you believe in it. With gaps, which inputs
@@ -93,15 +131,18 @@ too. With 4 inputs of 24 values, half of the cases and a different outcome in ea
 
 ## What's proved
 These hold for every call that returns. They don't rule out a panic.
-- **Answers.** `answer` gives each specified case its original outcome, marked as specified, which
-  rests on the check below. Any other case gets what a reader would find by matching a row in each
+- **Answers.** `answer` gives each specified case its original outcome, marked as specified, be it
+  an exception or not. Any other case gets what a reader would find by matching a row in each linked
   table, marked as inferred, or is unanswered if some table has no such row. A case is refused only
   if it has the wrong number of values or an unknown one. lookup.stet defines the reader's result.
+- **Exceptions** are exactly the specified cases to which the linked tables give another outcome or
+  none. Each has its original outcome, under the original's columns, and `overrides` says what the
+  linked tables give it. That their rows are in the original's order is only tested.
 - **Marks.** `inferring_rows` has every row of the last table that gives an inferred answer. That it
   has no other row, and that `report` prints a mark on just those rows, is only tested.
 - **Naming** changes no answer, whether specified, inferred or unanswered, and leaves the original
-  as it was. It's refused only if there's no such category or value, or the name is in use, and then
-  it changes nothing.
+  and the exceptions as they were. It's refused only if there's no such category or value, or the
+  name is in use, and then it changes nothing.
 - **Columns.** `Table(…)` has the names that it's given, and is refused only if one is repeated.
 - **Contradictions.** `add` refuses a second outcome for a case. A refused row changes nothing, and
   an accepted one changes no other case.
@@ -113,22 +154,28 @@ These hold for every call that returns. They don't rule out a panic.
 **Checked on every call.** The search isn't proved. Instead, `split` checks the tables that it's
 about to return, and it's proved that none escapes the check. A bug in the search that broke one of
 these rules would be a panic, and not a wrong chain.
-- The tables give every specified outcome exactly.
-- They have fewer cells than the original if there is more than one table, or else no more.
+- The linked tables give every specified outcome exactly, but for at most `max_exceptions` cases.
+- With the exceptions, they have fewer cells than the original if there is more than one table in
+  all, or else no more.
 - They form a tree: each category is read by one later table, and no input is read twice.
-- Undoing any one split would add at least `min_saving` cells, and the chain as a whole saves at
-  least that many or none. An input that's left out has no table, so it only counts in the whole.
+- Undoing any one split would add at least `min_saving` cells, counted on the cases that aren't
+  exceptions, and the chain as a whole saves at least that many or none. An input that's left out has
+  no table, so it only counts in the whole.
+- `split` first makes the chain with no exceptions. It returns that one, unless one with exceptions
+  has fewer cells in all. That the first is what a limit of 0 gives is only tested.
 
 A naming checks the first three again. It keeps each table's number of rows and columns.
 
 **Only tested.**
 - That the search passes the check, finds hidden categories, including those that feed another, and
   only makes a category that merges something. The generated tables have up to eight inputs.
+- That scattered odd rows are found, also among gaps, and that the linked tables are then what
+  splitting the other cases would give.
 - That a complete table saves as much as by its best single split, if that meets `min_saving`.
 - That the check for a tree, in shape.stet, rejects each kind of wrong link.
 - That a row which gives no inferred answer isn't marked.
-- The report's text and `unused_inputs`. A test reads the text back, and follows every case of a
-  generated table through it.
+- The report's text, `unused_inputs` and `exception_only_inputs`. A test reads the text back, and
+  follows every case of a generated table through it.
 - That `read_csv` accepts a valid text, keeps the values of rows with a blank outcome, and reports
   the right line.
 - Which error a refusal gives, and its message.

@@ -76,8 +76,9 @@ Ask `chain.answer` about a case, and don't look it up in `chain.tables` yourself
 tell which of its answers are inferred.
 
 ## Exceptions
-A few one-off rows, such as a special deal or a typing mistake, make the categories bend around them.
-Give `max_exceptions`, and `split` may set up to that many specified cases aside and split the rest.
+A few one-off rows, such as a special deal or a typing mistake, make the categories bend around
+them. Give `max_exceptions`, and `split` may set up to that many specified cases aside and split the
+rest.
 For the table above, `tablesplit.split(plans, min_saving: 10, max_exceptions: 3).report()` is:
 ```text
 Exceptions, which override the tables below:
@@ -104,8 +105,8 @@ some, and a slightly higher limit may pick worse. If it's a large share of the t
 may be set aside too, as they are here, since all that counts is the cells.
 
 Any limit above 0 makes `split` about 5 to 25 times as slow. On one core, the insurer's table took
-0.1 s. With 100 odd rows in 19,683 of 9 inputs, it took 2 s with a limit of 100, and 7 s with a limit
-of 12. 900 rows of 12 inputs took 8 s, and 177,147 rows of 11 took 75 s.
+0.1 s. With 100 odd rows in 19,683 of 9 inputs, it took 2 s with a limit of 100, and 7 s with a
+limit of 12. 900 rows of 12 inputs took 8 s, and 177,147 rows of 11 took 75 s.
 
 ## How it chooses
 A table's cells are its specified rows times its columns, including the outcome's. For each small
@@ -116,8 +117,8 @@ the tables that result. An input that isn't needed is left out. Splits that save
 enough, and `split` can take about three times as long.
 
 To find exceptions, a lenient search merges combinations that nearly agree, and notes the cases that
-are outvoted. It does that at several levels of leniency. Each set of cases is set aside in turn, the
-rest is split as usual, and the smallest total wins. That repeats for as long as it gains.
+are outvoted. It does that at several levels of leniency. Each set of cases is set aside in turn,
+the rest is split as usual, and the smallest total wins. That repeats for as long as it gains.
 
 The search is a heuristic, so a smaller chain may exist. The emptier a table is, the more of its
 combinations merge by chance, so read a category before you believe in it. With gaps, which inputs
@@ -159,8 +160,8 @@ these rules would be a panic, and not a wrong chain.
   all, or else no more.
 - They form a tree: each category is read by one later table, and no input is read twice.
 - Undoing any one split would add at least `min_saving` cells, counted on the cases that aren't
-  exceptions, and the chain as a whole saves at least that many or none. An input that's left out has
-  no table, so it only counts in the whole.
+  exceptions, and the chain as a whole saves at least that many or none. An input that's left out
+  has no table, so it only counts in the whole.
 - `split` first makes the chain with no exceptions. It returns that one, unless one with exceptions
   has fewer cells in all. That the first is what a limit of 0 gives is only tested.
 

@@ -1,7 +1,7 @@
 // Tables with one-off rows, and the exceptions that `split` finds in them.
 
 import random
-import ../samples { every_case, heading, words_of }
+import ../samples { every_case, heading, table_of, words_of }
 import ../tablesplit { Chain, Override, Table, split }
 
 fn insurer_cases() -> List<List<Text>> {
@@ -195,4 +195,9 @@ test "a value that only an exception has is still known" {
   expect chain.inferring_rows().size == 1
   expect chain.answer(["4", "2", "2"]) == :inferred("accept")
   expect chain.answer(["5", "1", "1"]) fails :unknown_value("a", "5")
+}
+
+test "a table with no cases or no inputs has no exceptions" {
+  original = table_of(each(["sky plan"], ["plan"], ["plan", "walk"]))
+  expect split(original, max_exceptions: Int.max_value()) == split(original)
 }

@@ -1,9 +1,12 @@
 # Notes
 
 ## Open questions
-- **Does a higher limit on exceptions have to do as well as a lower one?** Here each is only held to
-  what a limit of 0 gives. The insurer's table with twelve odd rows takes 411 cells with 0, 352 with
-  4 and 368 with 5. To promise more, `split` would have to search again for each lower limit.
+- **Is a column of notes the right way for sheets to mark inferred answers?** The sheets' ticket has
+  only the inputs and the output, but SPEC.md says that an inferred answer is always marked, and a
+  sheet's reader can't ask `answer`. So if a row gives inferred answers, the last sheet has one more
+  column, with a note on each row that the report marks. All other sheets are as the ticket says.
+  Like the report, a note doesn't say which of its row's cases were unspecified. That would take a
+  list of cases that can be as long as the original.
 
 ## Rules that must always hold
 1. Every case that I specified gets exactly my outcome from the chain, be it an exception or not.
@@ -14,6 +17,8 @@
 6. Allowing exceptions never leaves me with more cells in all than allowing none.
 7. There are never more exceptions than I allowed, and each is a case of mine that the linked tables
    alone don't get right.
+8. Someone who follows the sheets in order gets my outcome for every case that I specified.
+9. Each name and value arrives in the sheets exactly as it is, whatever characters it has.
 
 ## Other rules
 - Cells are counted as they're written: one for each input and one for the outcome, in each
@@ -28,6 +33,7 @@
   table reads have been left out.
 - Exceptions are kept only if the total is then smaller than with a limit of 0 and the same other
   options. They have the original's order of columns and rows.
+- A higher limit on exceptions needn't do as well as a lower one, other than 0.
 - An exception speaks for its own case alone. No other case is inferred from it, and no row is
   marked because of it. A value that only an exception has is still known.
 - Exceptions read every input, so a chain that has any reports no input as not needed.
@@ -45,3 +51,8 @@
 - In CSV, cells are trimmed of any Unicode white space, empty rows are skipped, and a blank input or
   column name is refused. A row with a blank outcome doesn't cancel another row that specifies the
   same case.
+- The sheets' column of notes is called "note", or "note 2" and so on if the chain or the original
+  has a column of that name.
+- In a sheet, a line break is a CR or an LF. A cell is also quoted if it starts with U+FEFF, which
+  would pass for a byte-order mark, or if it's alone on its line and is empty or `\.`, since some
+  readers would skip that line or stop at it.

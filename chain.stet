@@ -1,7 +1,8 @@
 // Linked tables that stand in for one original table.
 
-part report, savings, proofs/marks, proofs/naming
+part report, savings, sheets, proofs/marks, proofs/naming
 
+import csv
 import unicode
 import ./decision_table {
   Column, Renaming, Table, TableError, has_column_renamed, has_value_renamed, is_case,

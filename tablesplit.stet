@@ -18,6 +18,7 @@ pub type TableError = decision_table.TableError
 pub type Chain = chain.Chain
 pub type Answer = chain.Answer
 pub type Override = chain.Override
+pub type Sheet = chain.Sheet
 pub type NameError = chain.NameError
 pub type CsvError = from_csv.CsvError
 pub type CsvProblem = from_csv.CsvProblem

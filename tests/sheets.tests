@@ -1,0 +1,104 @@
+// The exact titles and texts of a chain's sheets.
+
+import ../samples { every_case, words_of }
+import ../tablesplit { Chain, Sheet, Table, read_csv, split }
+
+fn sheet(title: Str, lines: [Text]) -> Sheet { Sheet { title, text: lines.join("\r\n") + "\r\n" } }
+
+fn weather() -> Table {
+  var plans = Table(["sky", "wind", "day"], "plan")
+  for values in every_case(["sun rain snow", "calm gale"].map(words_of)) {
+    is_fine = values == ["sun", "calm"]
+    plans.add(values + ["Friday"], if is_fine { "cycle" } else { "bus" })
+    plans.add(values + ["Saturday"], if is_fine { "hike" } else { "shop" })
+    plans.add(values + ["Sunday"], if is_fine { "swim" } else { "read" })
+  }
+
+  plans
+}
+
+fn named_chain(plans: Table) -> Chain {
+  var chain = split(plans, min_saving: 10)
+  chain.name_category("category 1", "weather")
+  chain.name_value("weather", "#1", "fine")
+  chain.name_value("weather", "#2", "foul")
+  chain
+}
+
+test "each table has a sheet, with the names that were given" {
+  expect named_chain(weather()).sheets() == [
+    sheet("1 weather", [
+      "sky,wind,weather", "sun,calm,fine", "sun,gale,foul", "rain,calm,foul", "rain,gale,foul",
+      "snow,calm,foul", "snow,gale,foul",
+    ]),
+    sheet("2 plan", [
+      "weather,day,plan", "fine,Friday,cycle", "fine,Saturday,hike", "fine,Sunday,swim",
+      "foul,Friday,bus", "foul,Saturday,shop", "foul,Sunday,read",
+    ]),
+  ]
+}
+
+test "a category that hasn't been named has its number" {
+  sheets = split(weather(), min_saving: 10).sheets()
+  expect sheets.map(each => each.title) == ["1 category 1", "2 plan"]
+  expect sheets[0].text.starts_with("sky,wind,category 1\r\nsun,calm,#1\r\n")
+}
+
+test "the exceptions come first, with no remarks" {
+  expect split(weather(), min_saving: 10, max_exceptions: 3).sheets() == [
+    sheet("1 exceptions", [
+      "sky,wind,day,plan", "sun,calm,Friday,cycle", "sun,calm,Saturday,hike",
+      "sun,calm,Sunday,swim",
+    ]),
+    sheet("2 plan", ["day,plan", "Friday,bus", "Saturday,shop", "Sunday,read"]),
+  ]
+}
+
+test "a cell is quoted if it has a quote or the chosen separator" {
+  var jobs = Table(["size"], "job")
+  jobs.add([`5" pipe`], "cut, then bend")
+  jobs.add(["small"], "a;b")
+
+  with_commas = split(jobs).sheets()
+  expect with_commas == [sheet("1 job", ["size,job", `"5"" pipe","cut, then bend"`, "small,a;b"])]
+  expect read_csv(with_commas[0].text) == jobs
+
+  with_semicolons = split(jobs).sheets(separator: ';')
+  expect with_semicolons
+    == [sheet("1 job", ["size;job", `"5"" pipe";cut, then bend`, `small;"a;b"`])]
+  expect read_csv(with_semicolons[0].text, ';') == jobs
+}
+
+test "a table with no inputs has one column" {
+  var verdicts = Table(["a", "b", "c"], "verdict")
+  for values in every_case(List.filled(3, words_of("1 2 3"))) {
+    verdicts.add(values, if values == ["3", "3", "3"] { "refer" } else { "accept" })
+  }
+
+  expect split(verdicts, max_exceptions: 1).sheets() == [
+    sheet("1 exceptions", ["a,b,c,verdict", "3,3,3,refer"]),
+    sheet("2 verdict", ["verdict", "accept"]),
+  ]
+}
+
+test "a table with no rows has only its header" {
+  expect split(Table(["a", "b"], "verdict")).sheets() == [sheet("1 verdict", ["a,b,verdict"])]
+}
+
+// The only sheet of a table that has no inputs, and this as both its outcome and the outcome's
+// name.
+fn sheet_of_only(cell: Str) -> Sheet {
+  var lone = Table([], cell)
+  lone.add([], cell)
+  split(lone).sheets()[0]
+}
+
+test "nothing is trimmed, or added to stop a spreadsheet from converting a cell" {
+  cell = each("=1+1", "+44", "-", "@home", "007", "3-4", "'a", " a ", "a\tb", "é")
+  expect sheet_of_only(cell) == sheet("1 {cell}", [cell, cell])
+}
+
+test "a cell is quoted if a reader would otherwise split it, skip it or take it for a mark" {
+  cell = each("a\nb", "a\rb", "a\r\nb", "", "\\.", "\u{feff}a")
+  expect sheet_of_only(cell) == sheet("1 {cell}", ["\"{cell}\"", "\"{cell}\""])
+}

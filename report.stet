@@ -2,6 +2,9 @@
 
 part of chain
 
+const inferred_note =
+  "This row also answers cases that were unspecified. Those answers are inferred."
+
 // Lays the tables out as plain text, in the order in which they're read, and marks the rows that
 // give inferred answers.
 pub fn Chain.report(self) -> Text {
@@ -19,12 +22,7 @@ pub fn Chain.report(self) -> Text {
     text.add("{unicode.format_table(lines, [])}\n")
   }
 
-  if not inferring.is_empty() {
-    text.add(
-      "{mark} This row also answers cases that were unspecified. Those answers are inferred.\n"
-    )
-  }
-
+  if not inferring.is_empty() { text.add("{mark} {inferred_note}\n") }
   text.add(list_inputs("Inputs that aren't needed", @unused_inputs()))
   text.add(list_inputs("Inputs that only the exceptions read", @exception_only_inputs()))
   text + "Cells: {@cells()}, from {@original.cells()}\n"

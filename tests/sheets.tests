@@ -1,16 +1,17 @@
 // The exact titles and texts of a chain's sheets.
 
-import ../samples { every_case, words_of }
+import ../samples { every_case, table_of, words_of }
 import ../tablesplit { Chain, Sheet, Table, read_csv, split }
 
 fn sheet(title: Str, lines: [Text]) -> Sheet { Sheet { title, text: lines.join("\r\n") + "\r\n" } }
 
-fn weather() -> Table {
+fn weather(has_snowy_sundays: Bool = true) -> Table {
   var plans = Table(["sky", "wind", "day"], "plan")
   for values in every_case(["sun rain snow", "calm gale"].map(words_of)) {
     is_fine = values == ["sun", "calm"]
     plans.add(values + ["Friday"], if is_fine { "cycle" } else { "bus" })
     plans.add(values + ["Saturday"], if is_fine { "hike" } else { "shop" })
+    if values[0] == "snow" and not has_snowy_sundays { continue }
     plans.add(values + ["Sunday"], if is_fine { "swim" } else { "read" })
   }
 
@@ -52,6 +53,43 @@ test "the exceptions come first, with no remarks" {
     ]),
     sheet("2 plan", ["day,plan", "Friday,bus", "Saturday,shop", "Sunday,read"]),
   ]
+}
+
+const note = "This row also answers cases that were unspecified. Those answers are inferred."
+
+test "a row that gives inferred answers has a note, in a column after the outcome" {
+  expect named_chain(weather(has_snowy_sundays: false)).sheets() == [
+    named_chain(weather()).sheets()[0],
+    sheet("2 plan", [
+      "weather,day,plan,note",
+      "fine,Friday,cycle,",
+      "fine,Saturday,hike,",
+      "fine,Sunday,swim,",
+      "foul,Friday,bus,",
+      "foul,Saturday,shop,",
+      "foul,Sunday,read,{note}",
+    ]),
+  ]
+}
+
+test "the exceptions have no notes" {
+  chain = split(weather(has_snowy_sundays: false), min_saving: 10, max_exceptions: 3)
+  expect chain.sheets() == [
+    split(weather(), min_saving: 10, max_exceptions: 3).sheets()[0],
+    sheet("2 plan", ["day,plan,note", "Friday,bus,", "Saturday,shop,", "Sunday,read,{note}"]),
+  ]
+}
+
+test "a gap that no row answers needs no notes" {
+  plans = table_of(["sky day plan", "sun Friday cycle", "sun Sunday swim", "rain Friday bus"])
+  expect split(plans).sheets()
+    == [sheet("1 plan", ["sky,day,plan", "sun,Friday,cycle", "sun,Sunday,swim", "rain,Friday,bus"])]
+}
+
+test "the notes don't take the name of a column, even one that no table reads" {
+  var plans = table_of(["note plan", "a walk", "b walk"])
+  plans.mention(["c"])
+  expect split(plans).sheets() == [sheet("1 plan", ["plan,note 2", "walk,{note}"])]
 }
 
 test "a cell is quoted if it has a quote or the chosen separator" {

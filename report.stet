@@ -112,6 +112,8 @@ fn Chain.is_unused(self, input: Column) -> Bool {
 // The keys of the last table's rows that answer at least one unspecified case. Each of those rows
 // answers a specified case too, so ask `answer` about any one case.
 pub fn Chain.inferring_rows(self) -> Set<List<Text>> {
+  claim every key in result { @tables[@tables.size - 1].rows.has(key) }
+
   // No inferred answer comes from a row that's left out.
   claim every values: List<Text> {
     if is_case(@original.inputs, values)

@@ -8,33 +8,68 @@ pub data Sheet { title: Text, text: Text }
 // and then the linked tables. If any rows give inferred answers, the last sheet has one more
 // column, with a note on each of them.
 pub fn Chain.sheets(self, separator: csv.Separator = ',') -> List<Sheet> {
+  spec first = if @exceptions.rows.is_empty() { 0 } else { 1 }
+
+  // Read back as CSV, each sheet has its table's names and values exactly, in order.
+  claim result.size == first + @tables.size
+  claim if first == 1 {
+    shows_table(read_back(result[0].text, separator), @exceptions)
+  }
+
+  claim every at, link in @tables {
+    shows_table(read_back(result[first + at].text, separator), link)
+  }
+
+  // A reader is never given a guess without a note.
+  claim @notes_every_guess(read_back(result[result.size - 1].text, separator))
+
   var sheets = List<Sheet>()
   if not @exceptions.rows.is_empty() {
     sheets.push(Sheet { title: "1 exceptions", text: to_csv(lines_of(@exceptions), separator) })
   }
 
   for at, link in @tables {
-    lines = if at == @tables.size - 1 { @last_lines() } else { lines_of(link) }
-    title = "{sheets.size + 1} {link.output.name}"
-    sheets.push(Sheet { title, text: to_csv(lines, separator) })
+    text = if at == @tables.size - 1 {
+      @last_text(separator)
+    } else {
+      to_csv(lines_of(link), separator)
+    }
+
+    sheets.push(Sheet { title: "{sheets.size + 1} {link.output.name}", text })
   }
 
   sheets
 }
 
 // A note has a cell of its own, since a mark in the outcome's cell would change the outcome.
-fn Chain.last_lines(self) -> List<List<Text>> {
+fn Chain.last_text(self, separator: csv.Separator) -> Text {
+  claim shows_table(read_back(result, separator), @tables[@tables.size - 1])
+  claim @notes_every_guess(read_back(result, separator))
+
   last = @tables[@tables.size - 1]
   inferring = @inferring_rows()
   var lines = lines_of(last)
-  if inferring.is_empty() { return lines }
+  if not inferring.is_empty() {
+    lines[0].push(@unused_note_name())
+    for row in 0..last.rows.size {
+      invariant every done in 0..row {
+        lines[done + 1].size == last.inputs.size + 2
+          and if inferring.has(last.rows.key_at(done)) {
+            lines[done + 1][last.inputs.size + 1] == inferred_note
+          }
+      }
 
-  lines[0].push(@unused_note_name())
-  for row in 0..last.rows.size {
-    lines[row + 1].push(if inferring.has(last.rows.key_at(row)) { inferred_note } else { "" })
+      lines[row + 1].push(if inferring.has(last.rows.key_at(row)) { inferred_note } else { "" })
+    }
   }
 
-  lines
+  text = to_csv(lines, separator)
+  prove every row in 0..last.rows.size {
+    if inferring.has(last.rows.key_at(row)) { has_note(read_back(text, separator), last, row) }
+  }
+
+  proof marked_rows_have_notes(self, inferring, read_back(text, separator))
+  text
 }
 
 // Sheets are linked by their columns' names, so the notes mustn't share one.
@@ -55,8 +90,86 @@ fn lines_of(link: Table) -> List<List<Text>> {
 }
 
 fn to_csv(lines: [List<Text>], separator: csv.Separator) -> Text {
+  proved require every line in lines { line.size > 0 }
+  claim csv.is_table(result, separator, Size.largest()) and not result.starts_with("\u{feff}")
+  claim has_lines(read_back(result, separator), lines)
+
   // A writer for people would alter a cell that looks like a formula.
   var writer = csv.Writer.for_programs(separator)
-  for line in lines { writer.write_row(line) }
+  for at, line in lines {
+    invariant csv.is_written_table(writer.pending_text(), lines[..at], separator, false)
+    invariant not writer.escapes_formulas() and writer.separator_byte() == separator
+
+    spec before = writer
+    writer.write_row(line)
+    proof csv.written_table_grows(writer.pending_text(), before.pending_text(), lines, at, before)
+  }
+
+  proof csv.written_table_reads_back(writer.pending_text(), lines, separator, false)
   writer.take_text()
+}
+
+// The cells that a CSV reader finds in a text.
+spec fn read_back(text: Str, separator: u8) -> List<List<List<u8>>> {
+  csv.table_of(csv.without_bom(text, true), separator)
+}
+
+spec fn has_lines(found: [List<List<u8>>], lines: [List<Text>]) -> Bool {
+  found.size == lines.size and every at, line in lines {
+    found[at].size == line.size and every column, cell in line { found[at][column] == cell.bytes }
+  }
+}
+
+// Whether there's a line for the header and one for each row. A note may follow a line's cells.
+spec fn shows_table(found: [List<List<u8>>], link: Table) -> Bool {
+  found.size == link.rows.size + 1
+    and shows_line(found[0], link.inputs.map(column => column.name), link.output.name)
+    and every row in 0..link.rows.size {
+      shows_line(found[row + 1], link.rows.key_at(row), link.rows.value_at(row))
+    }
+}
+
+spec fn shows_line(cells: [List<u8>], inputs: [Text], output: Str) -> Bool {
+  inputs.size < cells.size <= inputs.size + 2
+    and (every at, input in inputs { cells[at] == input.bytes })
+    and cells[inputs.size] == output.bytes
+}
+
+// Whether each unspecified case that gets an answer gets it from a row that has the note. `found`
+// is the last sheet.
+spec fn Chain.notes_every_guess(self, found: [List<List<u8>>]) -> Bool {
+  last = @tables[@tables.size - 1]
+  every values: List<Text> {
+    if is_case(@original.inputs, values)
+        and not @original.rows.has(values)
+        and outcome_for(@tables, @original, values) is not none {
+      any row in 0..last.rows.size {
+        @reaches(values, last.rows.key_at(row)) and has_note(found, last, row)
+      }
+    }
+  }
+}
+
+spec fn has_note(found: [List<List<u8>>], link: Table, row: Int) -> Bool {
+  cells = found.get(row + 1) else return false
+  cells.size == link.inputs.size + 2 and cells[link.inputs.size + 1] == inferred_note.bytes
+}
+
+proof fn marked_rows_have_notes(chain: Chain, inferring: Set<List<Text>>, found: [List<List<u8>>]) {
+  spec last = chain.tables[chain.tables.size - 1]
+
+  require every values: List<Text> {
+    if is_case(chain.original.inputs, values)
+        and not chain.original.rows.has(values)
+        and outcome_for(chain.tables, chain.original, values) is not none {
+      any key in inferring { chain.reaches(values, key) }
+    }
+  }
+
+  require every key in inferring { last.rows.has(key) }
+  require every row in 0..last.rows.size {
+    if inferring.has(last.rows.key_at(row)) { has_note(found, last, row) }
+  }
+
+  claim chain.notes_every_guess(found)
 }

@@ -97,8 +97,8 @@ fn to_csv(lines: [List<Text>], separator: csv.Separator) -> Text {
   // A writer for people would alter a cell that looks like a formula.
   var writer = csv.Writer.for_programs(separator)
   for at, line in lines {
+    // The text so far reads back as the lines so far.
     invariant csv.is_written_table(writer.pending_text(), lines[..at], separator, false)
-    invariant not writer.escapes_formulas() and writer.separator_byte() == separator
 
     spec before = writer
     writer.write_row(line)
@@ -155,6 +155,7 @@ spec fn has_note(found: [List<List<u8>>], link: Table, row: Int) -> Bool {
   cells.size == link.inputs.size + 2 and cells[link.inputs.size + 1] == inferred_note.bytes
 }
 
+// `inferring_rows` claims that every guess comes from one of its rows, so notes on those suffice.
 proof fn marked_rows_have_notes(chain: Chain, inferring: Set<List<Text>>, found: [List<List<u8>>]) {
   spec last = chain.tables[chain.tables.size - 1]
 

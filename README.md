@@ -70,6 +70,7 @@ demo/main.stet does the same for an insurer's table of 243 cases in a CSV file. 
 | `chain.answer(values)` | Returns `:specified(outcome)`, `:inferred(outcome)` or `:unanswered`. It fails on a value that the table never mentioned. |
 | `chain.name_category(category, name)`, `chain.name_value(category, label, name)` | Rename a category or one of its values. They fail if the name is in use. |
 | `chain.report()` | The tables as text, with a mark on each row that gives inferred answers. |
+| `chain.sheets(separator = ',')` | The tables as CSV, with a `title` and a `text` for each. |
 | `chain.inferring_rows()`, `chain.unused_inputs()`, `chain.exception_only_inputs()`, `chain.cells()` | The report's facts, for a layout of your own. |
 
 Ask `chain.answer` about a case, and don't look it up in `chain.tables` yourself: a table can't
@@ -108,6 +109,45 @@ Any limit above 0 makes `split` about 5 to 25 times as slow. On one core, the in
 0.1 s. With 100 odd rows in 19,683 of 9 inputs, it took 2 s with a limit of 100, and 7 s with a
 limit of 12. 900 rows of 12 inputs took 8 s, and 177,147 rows of 11 took 75 s.
 
+## Sheets
+`chain.sheets()` gives each table as CSV, for people who look cases up in a spreadsheet. It writes
+no files. For the named chain in the first example:
+```stet
+for sheet in chain.sheets() { Console.print("{sheet.title}\n{sheet.text}") }
+```
+```text
+1 weather
+sky,wind,weather
+sun,calm,fine
+sun,gale,foul
+rain,calm,foul
+rain,gale,foul
+snow,calm,foul
+snow,gale,foul
+
+2 plan
+weather,day,plan,note
+fine,Friday,cycle,
+fine,Saturday,hike,
+fine,Sunday,swim,
+foul,Friday,bus,
+foul,Saturday,shop,
+foul,Sunday,read,This row also answers cases that were unspecified. Those answers are inferred.
+```
+Read the sheets in order. If there are exceptions, they come first, as `1 exceptions`, and a case
+that's listed there has its outcome and goes no further. Each other sheet gives a category for a
+later one to read, and the last gives the outcome.
+
+The `note` column is only there if a row gives inferred answers, as the snowy Sundays make one do
+here. It's on the last sheet, after the outcome. Remove it before you give that sheet to `read_csv`,
+which takes the last column for the outcome.
+
+**Import the columns as text,** in UTF-8. Names and values are written exactly as they are, so a
+spreadsheet that simply opens the file may turn `007` into 7 or `3-4` into a date, and run `=1+1` as
+a formula. Lines end with CR LF, and there's no byte-order mark. A cell that has the separator, a
+double quote or a line break is put in double quotes, with its own quotes doubled. A title has the
+output's name as it is, so check it for characters such as `/` before you name a file after it.
+
 ## How it chooses
 A table's cells are its specified rows times its columns, including the outcome's. For each small
 group of columns, the search merges the value combinations that never lead to different outcomes.
@@ -141,6 +181,10 @@ These hold for every call that returns. They don't rule out a panic.
   linked tables give it. That their rows are in the original's order is only tested.
 - **Marks.** `inferring_rows` has every row of the last table that gives an inferred answer. That it
   has no other row, and that `report` prints a mark on just those rows, is only tested.
+- **Sheets.** There's one for the exceptions, if there are any, and then one for each linked table.
+  Read back as CSV, each has its table's header and rows, in order, with every name and value
+  exactly as it is. So what's proved of the tables' outcomes holds of the sheets. Each row that
+  gives an inferred answer has the note. This rests on the claims of Stet's csv package.
 - **Naming** changes no answer, whether specified, inferred or unanswered, and leaves the original
   and the exceptions as they were. It's refused only if there's no such category or value, or the
   name is in use, and then it changes nothing.
@@ -177,6 +221,9 @@ A naming checks the first three again. It keeps each table's number of rows and 
 - That a row which gives no inferred answer isn't marked.
 - The report's text, `unused_inputs` and `exception_only_inputs`. A test reads the text back, and
   follows every case of a generated table through it.
+- The sheets' titles, their line endings and which cells are quoted. That no other row has a note,
+  and that the notes' column has a name of its own and is only there when it's needed. A test
+  follows every case of a generated table through the sheets, with awkward names and values.
 - That `read_csv` accepts a valid text, keeps the values of rows with a blank outcome, and reports
   the right line.
 - Which error a refusal gives, and its message.

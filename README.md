@@ -171,52 +171,57 @@ that shares a case of the other inputs, so a tall table with many gaps and many 
 too. With 4 inputs of 24 values, half of the cases and a different outcome in each, it took 25 s.
 
 ## What's proved
-These hold for every call that returns. They don't rule out a panic.
+These hold for every call that returns. They don't rule out a panic, or a long wait. Nor do they say
+that `split` finds a split where there is one, which is only tested. The rules for sheets and CSV
+rest on the claims of Stet's csv package.
 - **Answers.** `answer` gives each specified case its original outcome, marked as specified, be it
   an exception or not. Any other case gets what a reader would find by matching a row in each linked
   table, marked as inferred, or is unanswered if some table has no such row. A case is refused only
-  if it has the wrong number of values or an unknown one. lookup.stet defines the reader's result.
+  if it has the wrong number of values or an unknown one.
 - **Exceptions** are exactly the specified cases to which the linked tables give another outcome or
   none. Each has its original outcome, under the original's columns, and `overrides` says what the
   linked tables give it. That their rows are in the original's order is only tested.
 - **Marks.** `inferring_rows` has every row of the last table that gives an inferred answer. That it
   has no other row, and that `report` prints a mark on just those rows, is only tested.
 - **Sheets.** There's one for the exceptions, if there are any, and then one for each linked table.
-  Read back as CSV, each has its table's header and rows, in order, with every name and value
-  exactly as it is. So what's proved of the tables' outcomes holds of the sheets. Each row that
-  gives an inferred answer has the note. This rests on the claims of Stet's csv package.
+  Each has its table's header and rows, in order, so it gives the same outcomes. A CSV reader finds
+  every name and value exactly as it is, though `read_csv` would then trim it. On the last sheet,
+  each row that gives an inferred answer has the note. That no line has an extra cell, other than in
+  the notes' column, is only tested.
 - **Naming** changes no answer, whether specified, inferred or unanswered, and leaves the original
   and the exceptions as they were. It's refused only if there's no such category or value, or the
-  name is in use, and then it changes nothing.
+  name is in use, and then it changes nothing. Which names count as in use for a category is only
+  tested.
 - **Columns.** `Table(…)` has the names that it's given, and is refused only if one is repeated.
 - **Contradictions.** `add` refuses a second outcome for a case. A refused row changes nothing, and
   an accepted one changes no other case.
-- **CSV.** If `read_csv` succeeds, the table has the header's columns, in order, and each has a
-  name. It has each case that the text specifies, with its outcome, and no other case. So it never
-  accepts a text that gives one case two outcomes. This rests on the claims of Stet's csv package,
-  which divides the text into cells. That trimming them removes just white space is only tested.
+- **CSV.** `read_csv` trims every cell, even one in quotes. If it succeeds, the table has the
+  header's columns, in order, and each has a name. It has each case that the trimmed rows specify,
+  with its outcome, and no other case. So a text that gives one case two outcomes is never accepted.
+  That trimming removes just white space is only tested.
 
 **Checked on every call.** The search isn't proved. Instead, `split` checks the tables that it's
-about to return, and it's proved that none escapes the check. A bug in the search that broke one of
-these rules would be a panic, and not a wrong chain.
+about to return, and it's proved that no chain skips the check. A bug in the search that broke one
+of these rules would be a panic, and not a wrong chain.
 - The linked tables give every specified outcome exactly, but for at most `max_exceptions` cases.
-- With the exceptions, they have fewer cells than the original if there is more than one table in
-  all, or else no more.
-- They form a tree: each category is read by one later table, and no input is read twice.
-- Undoing any one split would add at least `min_saving` cells, counted on the cases that aren't
-  exceptions, and the chain as a whole saves at least that many or none. An input that's left out
-  has no table, so it only counts in the whole.
-- `split` first makes the chain with no exceptions. It returns that one, unless one with exceptions
-  has fewer cells in all. That the first is what a limit of 0 gives is only tested.
+- The chain never has more cells than the original, counting the exceptions. It has fewer if it has
+  any category or exception.
+- The linked tables form a tree: each category is read by one later table, and no input is read
+  twice.
+- Each category saves at least `min_saving` cells, counted on the cases that aren't exceptions. The
+  chain as a whole saves at least that many, or none. Leaving an input out only counts in the whole.
+- Exceptions are kept only if they leave fewer cells than a chain that `split` first makes without
+  any. That this first chain is the one you'd get with `max_exceptions: 0` is only tested.
 
-A naming checks the first three again. It keeps each table's number of rows and columns.
+Naming checks the first three rules again, and keeps each table's number of rows and columns.
 
 **Only tested.**
 - That the search passes the check, finds hidden categories, including those that feed another, and
   only makes a category that merges something. The generated tables have up to eight inputs.
 - That scattered odd rows are found, also among gaps, and that the linked tables are then what
   splitting the other cases would give.
-- That a complete table saves as much as by its best single split, if that meets `min_saving`.
+- That a complete table saves as much as by its best single split, if that meets `min_saving` once
+  the inputs that aren't needed are left out. Merely numbering combinations isn't a split.
 - That the check for a tree, in shape.stet, rejects each kind of wrong link.
 - That a row which gives no inferred answer isn't marked.
 - The report's text, `unused_inputs` and `exception_only_inputs`. A test reads the text back, and

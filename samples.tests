@@ -55,3 +55,14 @@ pub fn table_by(names: [Text], rule: fn([Int]) -> Int?) -> Table {
 pub fn heading(link: Table) -> Text {
   "{link.inputs.map(column => column.name).join(", ")} -> {link.output.name}"
 }
+
+// The sequence of numbers that the owner's cases are drawn from.
+pub data Draws { last: Int = 1 }
+
+pub fn Draws.next(edit self) -> Int {
+  @last = @last * 48271 % 2147483647
+  @last
+}
+
+// The names "i0", "i1" and so on.
+pub fn numbered_inputs(count: Int) -> List<Text> { List.filled_by(count, at => "i{at}") }

@@ -3,33 +3,11 @@
 import random
 import ../samples { every_case, heading, table_of, words_of }
 import ../tablesplit { Chain, Override, Table, split }
-
-fn insurer_cases() -> List<List<Text>> {
-  every_case(
-    [
-      "young mid senior", "never past now", "low ok high", "basic plus full", "n s e w",
-      "web agent",
-    ].map(words_of)
-  )
-}
-
-fn points(value: Str) -> Int {
-  match value {
-    "mid" | "past" | "low" | "high" | "plus" | "n" | "s" => 1
-    "senior" | "now" | "full" => 2
-    else => 0
-  }
-}
-
-fn usual_band(values: [Text]) -> Text {
-  risk = min(values[..3].sum(value => points(value)) / 2, 2)
-  if risk == 2 and values[3] == "full" { return "decline" }
-  "band{risk + points(values[3]) + points(values[4])}"
-}
+import ./insurer { insurer_cases, insurer_inputs, usual_band }
 
 // `band` is given each case's number, from 1, and its values. It returns none to leave a gap.
 fn insurer(band: fn(Int, [Text]) -> Text?) -> Table {
-  var made = Table(words_of("age smoker bmi plan region channel"), "band")
+  var made = Table(insurer_inputs, "band")
   for at, values in insurer_cases() {
     if band(at + 1, values) is some(outcome) { made.add(values, outcome) }
   }

@@ -2,7 +2,7 @@
 // search's code, and checks that `split` does at least as well.
 
 import ../tablesplit { Table, split }
-import ./plain
+import ./plain { groups_of }
 import ./planted
 
 // How many ways the group's combinations behave. In a complete table, two are alike exactly when
@@ -32,15 +32,6 @@ fn saving_of(original: Table, group: [Int]) -> Int {
 
   if behaviors == combinations or is_padded { return 0 }
   original.cells() - combinations * (group.size + 1) - rows_left * (others + 2)
-}
-
-fn groups_of(positions: [Int], max_size: Int) -> List<List<Int>> {
-  var groups: List<List<Int>> = [[]]
-  for at in positions {
-    groups += groups.filter(group => group.size < max_size).map(group => group + [at])
-  }
-
-  groups[1..]
 }
 
 fn best_saving(original: Table, max_size: Int) -> Int {

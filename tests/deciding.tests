@@ -1,8 +1,11 @@
 // Wide tables with many gaps, in which some inputs decide the outcome and the others are noise.
 
+import random
 import ../samples { Draws, heading, numbered_inputs }
 import ../tablesplit { Table, split }
 import ./insurer { insurer_cases, insurer_inputs, usual_band }
+import ./plain
+import ./planted
 
 // Puts `items` among `others`, starting at `place`.
 fn placed(items: [Text], others: [Text], place: Int) -> List<Text> {
@@ -36,4 +39,65 @@ test "irrelevant columns don't hide the insurer's rule, on either side of it" {
   chain = split(original)
   expect chain.cells() <= 125
   expect chain.unused_inputs().map(column => column.name) == placed(["channel"], noise, place)
+}
+
+// Has up to 60 cases of up to 9 inputs. The outcome is any function of `count` of them, in any
+// places. So one of those alone may say nothing about it, and the noise may decide it by chance.
+fn noisy_table(seed: u64, count: Int) -> Table {
+  var rng = random.new(seed)
+  sizes = List.filled_by(rng.between(5, 9), _ => [2, 2, 3, 4, 10, 100][rng.below(6)])
+  var places = List.filled_by(sizes.size, at => at)
+  rng.shuffle(edit places)
+
+  var made = Table(numbered_inputs(sizes.size), "outcome"), rule = Map<List<Text>, Int>()
+  outcome_count = rng.between(2, 6)
+  for _ in 0..rng.between(1, 60) {
+    values = sizes.map(size => "{rng.below(size)}")
+    outcome = rule.get_or_insert(places[..count].map(at => values[at]), rng.below(outcome_count))
+    made.add(values, "{outcome}")
+  }
+
+  made
+}
+
+// The cells of a table of just these inputs, or none if they don't decide every outcome.
+fn cells_with_only(inputs: [Int], original: Table) -> Int? {
+  var rows = Map<List<Text>, Text>()
+  for values, outcome in original.rows {
+    if rows.get_or_insert(inputs.map(at => values[at]), outcome) != outcome { return none }
+  }
+
+  rows.size * (inputs.size + 1)
+}
+
+type GroupSize = Int where 1 <= it <= 4
+type Quarters = Int where 0 <= it <= 4
+
+// `share` is how much of the smallest such table's saving is asked for as the minimum.
+fn check_promise(original: Table, size: GroupSize, share: Quarters, max_exceptions: Int) {
+  groups = plain.groups_of(List.filled_by(original.inputs.size, at => at), size) + [[]]
+  fewest = groups.filter_map(group => cells_with_only(group, original)).min() else return
+  min_saving = max((original.cells() - fewest) * share / 4, 1)
+  chain = split(original, size, min_saving, max_exceptions)
+  expect chain.cells() <= fewest
+  plain.check_savings(chain, min_saving)
+}
+
+test "a chain is no larger than a table of any few inputs that decide the outcome" (
+  seed: u64,
+  size: GroupSize,
+  spare: u8,
+  share: Quarters,
+  has_exceptions: Bool,
+) {
+  original = noisy_table(seed, count: size - Int(spare) % (size + 1))
+  check_promise(original, size, share, max_exceptions: if has_exceptions { 3 } else { 0 })
+}
+
+test "a few deciding inputs bound the chain of a table with hidden categories too" (
+  seed: u64,
+  size: GroupSize,
+  share: Quarters,
+) {
+  check_promise(planted.any_table(seed).original, size, share, max_exceptions: 0)
 }

@@ -9,6 +9,16 @@ pub fn all_cases(original: Table) -> List<List<Text>> {
   every_case(original.inputs.map(column => column.values.keys()))
 }
 
+// Every choice of 1 to `max_size` of the positions.
+pub fn groups_of(positions: [Int], max_size: Int) -> List<List<Int>> {
+  var groups: List<List<Int>> = [[]]
+  for at in positions {
+    groups += groups.filter(group => group.size < max_size).map(group => group + [at])
+  }
+
+  groups[1..]
+}
+
 // Works a column's value out from the top down, by searching for the table and row that give it.
 pub fn read_off(chain: Chain, name: Str, values: [Text]) -> Text? {
   if chain.original.inputs.find_where(column => column.name == name) is some(at) {

@@ -19,6 +19,9 @@
    alone don't get right.
 8. Someone who follows the sheets in order gets my outcome for every case that I specified.
 9. Each name and value arrives in the sheets exactly as it is, whatever characters it has.
+10. If no more inputs than the largest group size decide every outcome that I specified, the chain
+    has no more cells than a table of just those, wherever their columns stand, provided that this
+    table saves the minimum.
 
 ## Other rules
 - Cells are counted as they're written: one for each input and one for the outcome, in each

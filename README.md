@@ -156,6 +156,12 @@ the tables that result. An input that isn't needed is left out. Splits that save
 `min_saving` are then undone. If that adds cells, a second search looks for splits that do save
 enough, and `split` can take about three times as long.
 
+**If a few inputs decide every specified outcome, the chain has no more cells than a table of just
+those inputs,** wherever their columns stand. The limit is that "a few" means up to
+`max_group_size`, and that this table has to save `min_saving` cells. For a rule that has more
+inputs, the search also guesses which columns are noise, and tries again without them. That often
+works, but isn't promised.
+
 To find exceptions, a lenient search merges combinations that nearly agree, and notes the cases that
 are outvoted. It does that at several levels of leniency. Each set of cases is set aside in turn,
 the rest is split as usual, and the smallest total wins. That repeats for as long as it gains.
@@ -218,6 +224,8 @@ Naming checks the first three rules again, and keeps each table's number of rows
 **Only tested.**
 - That the search passes the check, finds hidden categories, including those that feed another, and
   only makes a category that merges something. The generated tables have up to eight inputs.
+- The promise about a few deciding inputs. A test tries every small group of inputs, in generated
+  tables that are wide and nearly empty.
 - That scattered odd rows are found, also among gaps, and that the linked tables are then what
   splitting the other cases would give.
 - That a complete table saves as much as by its best single split, if that meets `min_saving` once

@@ -1,5 +1,6 @@
 // Chooses which splits to make.
 
+import ./deciding { deciding_sets }
 import ./groups { merge_group, ranked_groups }
 import ./node { Field, Node }
 import ./partition { Partition }
@@ -9,8 +10,26 @@ import ./rejoin { rejoin_all, rejoin_nested, rejoin_unprofitable }
 const choices_per_size = 3
 
 // Returns the smallest tables that it finds in which every split saves `min_saving` cells.
+//
+// If up to `max_size` inputs decide every outcome, it's no larger than a table of just those.
 pub fn find_splits(original: Node, max_size: Int, min_saving: Int) -> Node {
-  found = split_looking_ahead(original, max_size)
+  var best = split_from(original, original, max_size, min_saving)
+  for inputs in deciding_sets(original, max_size) {
+    narrow = Node(inputs.map(at => original.fields[at]), original.outcomes)
+
+    // A full search takes far longer than a greedy one, so it's only made if that one gains.
+    if split_greedily(narrow, max_size).total_cells() >= best.total_cells() { continue }
+    for other in [narrow, split_from(narrow, original, max_size, min_saving)] {
+      if other.total_cells() < best.total_cells() { best = other }
+    }
+  }
+
+  best
+}
+
+// `start` is the original, or a table of some of its inputs.
+fn split_from(start: Node, original: Node, max_size: Int, min_saving: Int) -> Node {
+  found = split_looking_ahead(start, max_size)
   kept = rejoin_unprofitable(found, original, min_saving)
   if kept.total_cells() <= found.total_cells() { return kept }
 

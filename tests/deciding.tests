@@ -41,6 +41,19 @@ test "irrelevant columns don't hide the insurer's rule, on either side of it" {
   expect chain.unused_inputs().map(column => column.name) == placed(["channel"], noise, place)
 }
 
+test "a rule with more inputs than a group is found among other kinds of noise" {
+  // Without the channel, no two cases agree in all the inputs that matter.
+  (channels, value_count) = each((2, 2), (2, 5), (2, 1000), (1, 12), (1, 1000))
+  noise = numbered_inputs(4)
+  var draws = Draws {}, original = Table(insurer_inputs + noise, "band")
+  for at, values in insurer_cases() {
+    drawn = List.filled_by(4, _ => "{draws.next() % value_count}")
+    if at % 2 < channels { original.add(values + drawn, usual_band(values)) }
+  }
+
+  expect split(original).cells() <= 125
+}
+
 // Has up to 60 cases of up to 9 inputs. The outcome is any function of `count` of them, in any
 // places. So one of those alone may say nothing about it, and the noise may decide it by chance.
 fn noisy_table(seed: u64, count: Int) -> Table {

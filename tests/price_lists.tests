@@ -1,5 +1,6 @@
 // Long price lists with typing mistakes, in which postcodes fall into very many zones.
 
+import random
 import ../samples { Draws }
 import ../tablesplit { Chain, Table, split }
 
@@ -38,4 +39,42 @@ test "twelve mistakes are found among 2,000 zones" {
   chain = split(owners_list(2000, step: 833), max_exceptions: 20)
   check_twelve_mistakes(chain, step: 833)
   expect chain.cells() == 140_036
+}
+
+data PriceList { original: Table, mistakes: Set<List<Text>> }
+
+// Each zone has two postcodes that are complete and right. Six zones have a third, with one or two
+// mistakes and perhaps a gap. The postcodes are in any order.
+fn drawn_list(seed: u64, zone_count: Int, price_count: Int) -> PriceList {
+  var rng = random.new(seed)
+  weight_count = rng.between(12, 16)
+  prices =
+    List.filled_by(zone_count, _ => List.filled_by(weight_count, _ => rng.below(price_count)))
+  var postcodes = List.filled_by(2 * zone_count + 6, postcode => postcode)
+  rng.shuffle(edit postcodes)
+
+  var made = PriceList { original: Table(["postcode", "weight"], "price"), mistakes: Set() }
+  for postcode in postcodes {
+    is_third = postcode >= 2 * zone_count
+    odd_weights = List.filled_by(rng.between(1, 2), _ => rng.below(weight_count))
+    gap = rng.below(2 * weight_count)
+    for weight, price in prices[postcode % zone_count] {
+      values: List<Text> = ["{postcode}", "{weight}"]
+      if is_third and odd_weights.has(weight) {
+        made.original.add(values, "{(price + 1) % price_count}")
+        made.mistakes.add(values)
+      } else if not is_third or weight != gap {
+        made.original.add(values, "{price}")
+      }
+    }
+  }
+
+  made
+}
+
+test "the exceptions are just the mistakes, however many zones and prices there are" {
+  set_time_limit(120s)
+  made = drawn_list(each(1, 2), zone_count: each(100, 1200, 2500), price_count: each(10, 10_000))
+  chain = split(made.original, max_exceptions: 20)
+  expect chain.exceptions.rows.keys() == made.mistakes.keys()
 }

@@ -103,7 +103,15 @@ table of 648 cases with twelve odd rows takes 411 cells, or 209 with those rows 
 
 Allow a few more than you expect. If the limit is too low for all the odd rows, the search picks
 some, and a slightly higher limit may pick worse. If it's a large share of the table, ordinary cases
-may be set aside too, as they are here, since all that counts is the cells.
+may be set aside too, as they are here, since what counts is the cells. So may a correct row of one
+category that differs from another in just that row. Check an exception before you "mend" it.
+
+One limit on size remains. In a list of more than about 700 zones by 20 weights, or 10 million for
+zones × zones × weights, a mistyped postcode is only sure to be compared with every zone if at least half of its prices
+are right, and if it's among the 5 million ÷ (zones × weights) smallest zones. That's 125 for 2,000
+zones by 20 weights. A mistake makes a postcode a zone of its own, so this only matters if more
+zones than that have a single postcode. Even then, it takes a list with few different prices, or
+with tens of thousands of zones, for a mistake to be missed.
 
 Any limit above 0 makes `split` about 5 to 25 times as slow. On one core, the insurer's table took
 0.1 s. With 100 odd rows in 19,683 of 9 inputs, it took 2 s with a limit of 100, and 7 s with a

@@ -77,7 +77,12 @@ fn try_exceptions(
 
   max_cells = min(exact.cells() - 1, exact.original.cells() - min_saving)
   root = exceptions.find_with_exceptions(
-    whole, max_group_size, min_saving, max_exceptions, max_cells,
+    whole,
+    max_group_size,
+    min_saving,
+    max_exceptions,
+    max_cells,
+    exact.cells(),
   ) else return exact
   linked = to_chain(root, exact.original, min_saving, max_exceptions)
   if linked.exceptions.rows.is_empty() or linked.cells() > max_cells {

@@ -8,16 +8,22 @@ import ./suspects { suspect_sets }
 data Attempt { root: Node, exceptions: List<Int>, cells: Int }
 
 // Returns the smallest tables that it finds which miss from 1 to `max_exceptions` of the original's
-// cases. With a row for each of those, they have at most `max_cells` cells.
+// cases. With a row for each of those, they have at most `max_cells` cells. `exact_cells` is the
+// size of the chain that misses none.
 pub fn find_with_exceptions(
   original: Node,
   max_size: Int,
   min_saving: Int,
   max_exceptions: Int,
   take max_cells: Int,
+  exact_cells: Int,
 ) -> Node? {
   row_cells = table_cells(1, original.fields.size)
-  var best: Attempt? = none, aside = List<Int>()
+
+  // Among many categories, two are somewhat alike by chance. Setting aside the correct cases in
+  // which they differ would save a cell or two, so in a large chain an exception has to save more.
+  min_gain = min(row_cells, exact_cells / 1000)
+  var best: Attempt? = none, lowest_cost = exact_cells, aside = List<Int>()
 
   // Some odd cases only stand out once others are gone, so this goes on for as long as it gains.
   loop {
@@ -28,8 +34,10 @@ pub fn find_with_exceptions(
     for suspects in suspect_sets(original.select(rest), max_size, budget) {
       if (aside.size + suspects.size) * row_cells > max_cells { break }
       attempt = split_without(aside + suspects.map(at => rest[at]), original, max_size, min_saving)
-      if attempt.cells <= max_cells and not attempt.exceptions.is_empty() {
-        max_cells = attempt.cells - 1
+      cost = attempt.cells + attempt.exceptions.size * min_gain
+      if attempt.cells <= max_cells and cost < lowest_cost and not attempt.exceptions.is_empty() {
+        lowest_cost = cost
+        max_cells = min(max_cells, cost - 1)
         best = attempt
       }
     }

@@ -13,7 +13,9 @@ import ./tally { Tally, tally_outcomes }
 pub const levels: List<Int> = [32, 16, 8, 4, 2, 1]
 
 // A table with many thousands of categories would take time in the square of its rows. So where a
-// pass would compare more tallies than this, only the largest categories take others in.
+// pass would compare more tallies than this, only the likeliest profiles look for a category to
+// join. Each of those still sees every category, or it might take a poor match for the best, and
+// have its correct cases outvoted.
 const max_comparisons = 10_000_000
 
 pub data LenientMerge {
@@ -108,13 +110,16 @@ fn merge_once(
   edit budget: Int,
 ) -> List<Profile> {
   profiles.sort_by_int(profile => -profile.entries.sum(entry => entry.tally.cases))
-  open_count = max_comparisons.ceil_div(max(profiles.sum(profile => profile.entries.size), 1))
+  entry_count = max(profiles.sum(profile => profile.entries.size), 1)
+  few = max_comparisons.ceil_div(entry_count)
+  likeliest = if profiles.size > few { lookalikes(profiles, entry_count) } else { Set() }
 
   var categories = List<Profile>(), seats = List.filled(context_count, List<Seat>())
   var clashes = List.filled(profiles.size, Clash {})
-  for profile in take profiles {
-    closest = closest_category(profile, categories, seats, edit clashes, one_in, budget)
-    if closest is some((chosen, outvoted)) {
+  for position, profile in take profiles {
+    if (categories.size <= few or likeliest.has(position))
+        and closest_category(profile, categories, seats, edit clashes, one_in, budget)
+          is some((chosen, outvoted)) {
       budget -= outvoted
       edit category = categories[chosen]
       category.combinations.extend(profile.combinations)
@@ -127,10 +132,8 @@ fn merge_once(
         }
       }
     } else {
-      if categories.size < open_count {
-        for at, entry in profile.entries {
-          seats[entry.context].push(Seat { category: categories.size, at })
-        }
+      for at, entry in profile.entries {
+        seats[entry.context].push(Seat { category: categories.size, at })
       }
 
       categories.push(profile)
@@ -138,6 +141,41 @@ fn merge_once(
   }
 
   categories
+}
+
+// The positions of the profiles that agree with an earlier one in at least half of their contexts.
+// This only compares tallies that agree, and stops at `max_comparisons`. So it starts from the
+// last, which have the fewest cases and are the likeliest to be odd.
+fn lookalikes(profiles: [Profile], entry_count: Int) -> Set<Int> {
+  var holders = Map<(Int, Int), List<Int>>()
+  for position, profile in profiles {
+    for entry in profile.entries {
+      holders.get_or_insert((entry.context, entry.tally.outcome), []).push(position)
+    }
+  }
+
+  var found = Set<Int>(), agreements = List.filled(profiles.size, 0), comparisons = 0
+  for position, profile in reverse profiles {
+    if comparisons > max_comparisons { break }
+
+    var met = List<Int>()
+    for entry in profile.entries {
+      edit earlier = holders[(entry.context, entry.tally.outcome)]
+      _ = earlier.pop()
+      met.extend(earlier)
+    }
+
+    for other in met { agreements[other] += 1 }
+    if met.any(other => 2 * agreements[other] >= profile.entries.size) {
+      found.add(position)
+      comparisons += entry_count  // It will be compared with every category.
+    }
+
+    for other in met { agreements[other] = 0 }
+    comparisons += met.size
+  }
+
+  found
 }
 
 // Returns the category, and how many cases joining it would outvote. `clashes` has an empty clash

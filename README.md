@@ -106,16 +106,19 @@ some, and a slightly higher limit may pick worse. If it's a large share of the t
 may be set aside too, as they are here, since what counts is the cells. So may a correct row of one
 category that differs from another in just that row. Check an exception before you "mend" it.
 
-One limit on size remains. In a list of more than about 700 zones by 20 weights, or 10 million for
-zones × zones × weights, a mistyped postcode is only sure to be compared with every zone if at least half of its prices
-are right, and if it's among the 5 million ÷ (zones × weights) smallest zones. That's 125 for 2,000
-zones by 20 weights. A mistake makes a postcode a zone of its own, so this only matters if more
-zones than that have a single postcode. Even then, it takes a list with few different prices, or
-with tens of thousands of zones, for a mistake to be missed.
+There's no fixed limit on size: twelve mistyped prices were found among 50,000 zones by 20 weights.
+But two limits apply to a long list. That's one with over 100 zones, where zones × zones × weights
+is over 2.5 million, as with 360 zones by 20 weights.
+- A postcode is only matched with its zone if at least half of its prices are right.
+- If many zones have prices in common, the search may only have time for the 50 with the fewest
+  cases. A mistyped postcode counts as a zone of its own, so it can then be missed if more than 50
+  zones are as small.
 
-Any limit above 0 makes `split` about 5 to 25 times as slow. On one core, the insurer's table took
-0.1 s. With 100 odd rows in 19,683 of 9 inputs, it took 2 s with a limit of 100, and 7 s with a
-limit of 12. 900 rows of 12 inputs took 8 s, and 177,147 rows of 11 took 75 s.
+With any limit above 0, `split` takes at most about 25 times as long, or half a second if that's
+more. The search counts its work, and then stops with the best that it has, so on a table with many
+gaps it may miss a gain. It stops at the same point on every machine. On one core, the insurer's
+table took 0.1 s. With 100 odd rows in 19,683 of 9 inputs, it took 3 s with a limit of 100, and 5 s
+with a limit of 12. 900 rows of 12 inputs took 12 s, and 177,147 rows of 11 took 50 s.
 
 ## Sheets
 `chain.sheets()` gives each table as CSV, for people who look cases up in a spreadsheet. It writes
@@ -172,7 +175,8 @@ works, but isn't promised.
 
 To find exceptions, a lenient search merges combinations that nearly agree, and notes the cases that
 are outvoted. It does that at several levels of leniency. Each set of cases is set aside in turn,
-the rest is split as usual, and the smallest total wins. That repeats for as long as it gains.
+likeliest first, the rest is split as usual, and the smallest total wins. That repeats for as long
+as it gains and has time.
 
 The search is a heuristic, so a smaller chain may exist. The emptier a table is, the more of its
 combinations merge by chance, so read a category before you believe in it. With gaps, which inputs
@@ -236,6 +240,8 @@ Naming checks the first three rules again, and keeps each table's number of rows
   tables that are wide and nearly empty.
 - That scattered odd rows are found, also among gaps, and that the linked tables are then what
   splitting the other cases would give.
+- That the exceptions in a long price list are just its mistakes.
+- The time that exceptions take. A script in test/ times one table, and one in slow/ times many.
 - That a complete table saves as much as by its best single split, if that meets `min_saving` once
   the inputs that aren't needed are left out. Merely numbering combinations isn't a split.
 - That the check for a tree, in shape.stet, rejects each kind of wrong link.

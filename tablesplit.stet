@@ -7,6 +7,7 @@ import csv
 import ./chain
 import ./decision_table
 import ./from_csv
+import ./search/effort { Effort }
 import ./search/exceptions
 import ./search/node { Node }
 import ./search/numbering
@@ -39,24 +40,26 @@ pub fn split(
   max_group_size: Positive = 3,
   min_saving: Positive = 1,
   max_exceptions: Count = 0,
-) -> Chain {
+) -> Chain uses Log {
   claim identical(result.original, original)
   claim result.saves_at_least(min_saving)
   claim result.exceptions.rows.size <= max_exceptions
 
   whole = numbering.to_node(original)
-  kept = search.find_splits(whole, max_group_size, min_saving)
+  var effort = Effort {}
+  kept = search.find_splits(whole, max_group_size, min_saving, edit effort)
 
   // Undoing a split can add cells, so what's left may no longer be worth having.
   root = if whole.total_cells() - kept.total_cells() >= min_saving { kept } else { whole }
   exact = to_chain(root, original, min_saving, max_exceptions: 0)
-  try_exceptions(exact, whole, max_group_size, min_saving, max_exceptions)
+  try_exceptions(exact, whole, effort, max_group_size, min_saving, max_exceptions)
 }
 
-// `exact` is the chain with no exceptions, and `whole` is its original.
+// `exact` is the chain with no exceptions, `whole` is its original, and `effort` is what it took.
 fn try_exceptions(
   take exact: Chain,
   whole: Node,
+  effort: Effort,
   max_group_size: Int,
   min_saving: Int,
   max_exceptions: Count,
@@ -83,6 +86,7 @@ fn try_exceptions(
     max_exceptions,
     max_cells,
     exact.cells(),
+    effort,
   ) else return exact
   linked = to_chain(root, exact.original, min_saving, max_exceptions)
   if linked.exceptions.rows.is_empty() or linked.cells() > max_cells {

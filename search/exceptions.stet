@@ -1,22 +1,31 @@
 // Chooses which cases to set aside as exceptions.
 
+import ./effort { Effort }
 import ./node { Node, table_cells }
 import ./search { find_splits }
 import ./suspects { suspect_sets }
+
+// This search may do this many times the work of the one for no exceptions, which keeps `split`
+// within README.md's 25 times as long.
+const max_effort_ratio = 18
+
+// It may always take this many steps, or about half a second, so a small table loses nothing.
+const min_steps = 300_000_000
 
 // `root` is the split of all the rows but `exceptions`, and `cells` counts both.
 data Attempt { root: Node, exceptions: List<Int>, cells: Int }
 
 // Returns the smallest tables that it finds which miss from 1 to `max_exceptions` of the original's
 // cases. With a row for each of those, they have at most `max_cells` cells. `exact_cells` is the
-// size of the chain that misses none.
+// size of the chain that misses none, and `exact_effort` is what it took to find.
 pub fn find_with_exceptions(
   original: Node,
   max_size: Int,
   min_saving: Int,
   max_exceptions: Int,
-  take max_cells: Int,
+  max_cells: Int,
   exact_cells: Int,
+  exact_effort: Effort,
 ) -> Node? {
   row_cells = table_cells(1, original.fields.size)
 
@@ -24,20 +33,31 @@ pub fn find_with_exceptions(
   // which they differ would save a cell or two, so in a large chain an exception has to save more.
   min_gain = min(row_cells, exact_cells / 1000)
   var best: Attempt? = none, lowest_cost = exact_cells, aside = List<Int>()
+  var effort = Effort { limit: max(exact_effort.steps * max_effort_ratio, min_steps) }
 
   // Some odd cases only stand out once others are gone, so this goes on for as long as it gains.
   loop {
     rest = rows_other_than(aside, original)
-    budget = min(max_exceptions, max_cells / row_cells) - aside.size
-    if budget <= 0 { break }
+    budget = min(max_exceptions, min(max_cells, lowest_cost - 1) / row_cells) - aside.size
+    if budget <= 0 or effort.is_spent() { break }
 
-    for suspects in suspect_sets(original.select(rest), max_size, budget) {
-      if (aside.size + suspects.size) * row_cells > max_cells { break }
-      attempt = split_without(aside + suspects.map(at => rest[at]), original, max_size, min_saving)
+    // Some of the effort is kept for trying the suspects.
+    var hunt = Effort { limit: (effort.limit - effort.steps) * 2 / 3 }
+    sets = suspect_sets(original.select(rest), max_size, budget, edit hunt)
+    effort.steps += hunt.steps
+
+    // The likeliest go first, in case the effort runs out. A tie still goes to the smaller set.
+    var best_rank = -1
+    for rank in List.filled_by(sets.size, rank => rank).sorted_by(rank => sets[rank].cells) {
+      suspects = aside + sets[rank].rows.map(at => rest[at])
+      if suspects.size * row_cells > min(max_cells, lowest_cost) { continue }
+      attempt = split_without(suspects, original, max_size, min_saving, edit effort) else break
+      if attempt.cells > max_cells or attempt.exceptions.is_empty() { continue }
+
       cost = attempt.cells + attempt.exceptions.size * min_gain
-      if attempt.cells <= max_cells and cost < lowest_cost and not attempt.exceptions.is_empty() {
+      if (cost, rank) < (lowest_cost, best_rank) {
         lowest_cost = cost
-        max_cells = min(max_cells, cost - 1)
+        best_rank = rank
         best = attempt
       }
     }
@@ -51,15 +71,23 @@ pub fn find_with_exceptions(
 }
 
 // Splits the other rows. A suspect that the tables get right anyway is no exception, so it's put
-// back, and has its say in the next split.
+// back, and has its say in the next split. It's none if the effort runs out.
 fn split_without(
   take suspects: List<Int>,
   original: Node,
   max_size: Int,
   min_saving: Int,
-) -> Attempt {
+  edit effort: Effort,
+) -> Attempt? {
   loop {
-    root = find_splits(original.select(rows_other_than(suspects, original)), max_size, min_saving)
+    root = find_splits(
+      original.select(rows_other_than(suspects, original)),
+      max_size,
+      min_saving,
+      edit effort,
+    )
+    if effort.is_spent() { return none }
+
     var missed = List<Int>()
     for at, outcome in outcomes_for(root, original.select(suspects)) {
       if outcome != original.outcomes.ids[suspects[at]] { missed.push(suspects[at]) }

@@ -1,5 +1,6 @@
 // Tries each small group of a table's fields, and works out what splitting it off would save.
 
+import ./effort { Effort }
 import ./merge { Merge, merge }
 import ./node { Node, joint_values, table_cells }
 import ./partition { Partition }
@@ -8,12 +9,15 @@ import ./partition { Partition }
 pub data Group { members: List<Int>, category_count: Int, saving: Int }
 
 // Returns the groups of up to `max_size` fields that save cells, with the largest saving first.
-// Ties go to the group with fewer categories, and then to the leftmost.
-pub fn ranked_groups(node: Node, max_size: Int) -> List<Group> {
+// Ties go to the group with fewer categories, and then to the leftmost. Once the effort is spent,
+// it finds no more.
+pub fn ranked_groups(node: Node, max_size: Int, edit effort: Effort) -> List<Group> {
   var groups = List<Group>()
   columns = node.fields.map(field => field.values)
   visit_groups(columns, node.row_count(), max_size, (members, combinations, contexts) => {
-    merged = merge(combinations, contexts, node.outcomes)
+    if effort.is_spent() { return }
+    effort.add_passes(3, node.row_count())
+    merged = merge(combinations, contexts, node.outcomes, edit effort)
     saved = saving(node, members.size, combinations.count, merged)
     if saved > 0 {
       groups.push(Group { members, category_count: merged.categories.count, saving: saved })
@@ -24,12 +28,14 @@ pub fn ranked_groups(node: Node, max_size: Int) -> List<Group> {
 }
 
 // Works a group's merge out again, since keeping one for every group would take too much memory.
-pub fn merge_group(node: Node, members: [Int]) -> Merge {
+pub fn merge_group(node: Node, members: [Int], edit effort: Effort) -> Merge {
+  effort.add_passes(node.fields.size, node.row_count())
   others = List.filled_by(node.fields.size, at => at).filter(at => not members.has(at))
   merge(
     joint_values(members.map(at => node.fields[at]), node.row_count()),
     joint_values(others.map(at => node.fields[at]), node.row_count()),
     node.outcomes,
+    edit effort,
   )
 }
 

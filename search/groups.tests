@@ -14,24 +14,29 @@ fn complete(outcome: fn(Int, Int, Int) -> Int) -> Node {
   })
 }
 
+fn ranked(node: Node, max_size: Int) -> List<Group> {
+  var effort = Effort {}
+  ranked_groups(node, max_size, edit effort)
+}
+
 test "a group is found even if its columns aren't side by side" {
   node = complete((a, b, c) => (a + c) % 4 * 4 + b)
-  expect ranked_groups(node, 3)
-    == [Group { members: [0, 2], category_count: 4, saving: 256 - 48 - 48 }]
-  expect ranked_groups(node, 1) == []
+  expect ranked(node, 3) == [Group { members: [0, 2], category_count: 4, saving: 256 - 48 - 48 }]
+  expect ranked(node, 1) == []
 
-  merged = merge_group(node, [0, 2])
+  var effort = Effort {}
+  merged = merge_group(node, [0, 2], edit effort)
   expect merged.rows_left == 16
   expect merged.categories.ids == List.filled_by(64, row => (row / 16 + row) % 4)
 }
 
 test "the largest saving comes first, and a column that doesn't matter needs no table" {
-  expect ranked_groups(complete((a, _, c) => a / 2 * 4 + c), 1) == [
+  expect ranked(complete((a, _, c) => a / 2 * 4 + c), 1) == [
     Group { members: [1], category_count: 1, saving: 256 - 48 },
     Group { members: [0], category_count: 2, saving: 256 - 128 - 8 },
   ]
 }
 
 test "a group that merges nothing is left out, though naming its combinations would save cells" {
-  expect ranked_groups(complete((a, b, c) => a * 16 + b * 4 + c), 3) == []
+  expect ranked(complete((a, b, c) => a * 16 + b * 4 + c), 3) == []
 }

@@ -4,6 +4,7 @@
 // merge.stet explains the other terms. Here each row is a case of the original, so several rows may
 // have the same combination and context.
 
+import ./effort { Effort }
 import ./merge { merge }
 import ./partition { Partition }
 import ./tally { Tally, tally_outcomes }
@@ -16,7 +17,10 @@ pub const levels: List<Int> = [32, 16, 8, 4, 2, 1]
 // pass would compare more tallies than this, only the likeliest profiles look for a category to
 // join. Each of those still sees every category, or it might take a poor match for the best, and
 // have its correct cases outvoted.
-const max_comparisons = 10_000_000
+const max_comparisons = 2_500_000
+
+// However large the table is, a pass has time for this many profiles to see every category.
+const min_searches = 100
 
 pub data LenientMerge {
   categories: Partition,  // The category of each combination.
@@ -43,13 +47,14 @@ pub fn merge_leniently(
   outcomes: Partition,
   level_count: Int,
   budget: Int,
+  edit effort: Effort,
 ) -> List<LenientMerge> {
-  var profiles = merge_strictly(combinations, contexts, outcomes)
+  var profiles = merge_strictly(combinations, contexts, outcomes, edit effort)
   var merges = List<LenientMerge>(), budget_left = budget
   for one_in in levels[..level_count] {
-    loop {
+    while not effort.is_spent() {
       before = profiles.size
-      profiles = merge_once(profiles, contexts.count, one_in, edit budget_left)
+      profiles = merge_once(profiles, contexts.count, one_in, edit budget_left, edit effort)
       if profiles.size == before { break }
     }
 
@@ -73,14 +78,18 @@ fn merge_strictly(
   combinations: Partition,
   contexts: Partition,
   outcomes: Partition,
+  edit effort: Effort,
 ) -> List<Profile> {
+  effort.add_passes(9, outcomes.ids.size)
   pairs = combinations.refined_by(contexts)
   rows = pairs.first_rows()
   commonest = tally_outcomes(pairs, outcomes).map(tally => tally.outcome)
-  merged = merge(combinations.select(rows), contexts.select(rows), Partition {
-    ids: commonest,
-    count: outcomes.count,
-  })
+  merged = merge(
+    combinations.select(rows),
+    contexts.select(rows),
+    Partition { ids: commonest, count: outcomes.count },
+    edit effort,
+  )
 
   categories = merged.categories.select(pairs.ids)
 
@@ -108,17 +117,24 @@ fn merge_once(
   context_count: Int,
   one_in: Int,
   edit budget: Int,
+  edit effort: Effort,
 ) -> List<Profile> {
   profiles.sort_by_int(profile => -profile.entries.sum(entry => entry.tally.cases))
   entry_count = max(profiles.sum(profile => profile.entries.size), 1)
-  few = max_comparisons.ceil_div(entry_count)
-  likeliest = if profiles.size > few { lookalikes(profiles, entry_count) } else { Set() }
+  few = max(max_comparisons.ceil_div(entry_count), min_searches)
+  likeliest = if profiles.size > few {
+    lookalikes(profiles, entry_count, few, edit effort)
+  } else {
+    Set()
+  }
+
+  effort.add_passes(2, entry_count)
 
   var categories = List<Profile>(), seats = List.filled(context_count, List<Seat>())
   var clashes = List.filled(profiles.size, Clash {})
   for position, profile in take profiles {
     if (categories.size <= few or likeliest.has(position))
-        and closest_category(profile, categories, seats, edit clashes, one_in, budget)
+        and closest_category(profile, categories, seats, edit clashes, one_in, budget, edit effort)
           is some((chosen, outvoted)) {
       budget -= outvoted
       edit category = categories[chosen]
@@ -144,9 +160,16 @@ fn merge_once(
 }
 
 // The positions of the profiles that agree with an earlier one in at least half of their contexts.
-// This only compares tallies that agree, and stops at `max_comparisons`. So it starts from the
-// last, which have the fewest cases and are the likeliest to be odd.
-fn lookalikes(profiles: [Profile], entry_count: Int) -> Set<Int> {
+// This only compares tallies that agree, and stops once it has cost as much as that many `searches`
+// of every category. So it starts from the last, which have the fewest cases and are the likeliest
+// to be odd.
+fn lookalikes(
+  profiles: [Profile],
+  entry_count: Int,
+  searches: Int,
+  edit effort: Effort,
+) -> Set<Int> {
+  effort.add_passes(2, entry_count)
   var holders = Map<(Int, Int), List<Int>>()
   for position, profile in profiles {
     for entry in profile.entries {
@@ -156,7 +179,7 @@ fn lookalikes(profiles: [Profile], entry_count: Int) -> Set<Int> {
 
   var found = Set<Int>(), agreements = List.filled(profiles.size, 0), comparisons = 0
   for position, profile in reverse profiles {
-    if comparisons > max_comparisons { break }
+    if comparisons > searches * entry_count { break }
 
     var met = List<Int>()
     for entry in profile.entries {
@@ -173,6 +196,7 @@ fn lookalikes(profiles: [Profile], entry_count: Int) -> Set<Int> {
 
     for other in met { agreements[other] = 0 }
     comparisons += met.size
+    effort.steps += met.size
   }
 
   found
@@ -187,9 +211,11 @@ fn closest_category(
   edit clashes: List<Clash>,
   one_in: Int,
   budget: Int,
+  edit effort: Effort,
 ) -> (Int, Int)? {
   var met = List<Int>()
   for entry in profile.entries {
+    effort.steps += 2 * seats[entry.context].size  // A tally takes longer than an outcome.
     for seat in seats[entry.context] {
       other = categories[seat.category].entries[seat.at].tally
       edit clash = clashes[seat.category]

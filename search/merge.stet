@@ -4,6 +4,7 @@
 // inputs. Two combinations *conflict* if some context gives them different outcomes, and only
 // those that don't may share a category.
 
+import ./effort { Effort }
 import ./partition { Partition }
 
 pub data Merge {
@@ -23,7 +24,12 @@ data Vote { category: Int, outcome: Int }
 // If no case is unspecified, this finds the fewest categories. Otherwise that is graph coloring,
 // and this is a heuristic. It first merges what is seen to agree, and only then what merely doesn't
 // conflict, so that a guess can't get in the way of the evidence.
-pub fn merge(combinations: Partition, contexts: Partition, outcomes: Partition) -> Merge {
+pub fn merge(
+  combinations: Partition,
+  contexts: Partition,
+  outcomes: Partition,
+  edit effort: Effort,
+) -> Merge {
   var profiles =
     List.filled_by(combinations.count, id => Profile { combinations: [id], entries: [] })
   for row, id in combinations.ids {
@@ -33,11 +39,11 @@ pub fn merge(combinations: Partition, contexts: Partition, outcomes: Partition) 
   // A merged profile may agree with one that none of its parts shared a context with.
   loop {
     before = profiles.size
-    profiles = merge_once(profiles, contexts.count, needs_agreement: true)
+    profiles = merge_once(profiles, contexts.count, edit effort, needs_agreement: true)
     if profiles.size == before { break }
   }
 
-  profiles = merge_once(profiles, contexts.count, needs_agreement: false)
+  profiles = merge_once(profiles, contexts.count, edit effort, needs_agreement: false)
 
   var category_of = List.filled(combinations.count, 0)
   for category, profile in profiles {
@@ -59,8 +65,10 @@ pub fn merge(combinations: Partition, contexts: Partition, outcomes: Partition) 
 fn merge_once(
   take profiles: List<Profile>,
   context_count: Int,
+  edit effort: Effort,
   needs_agreement: Bool,
 ) -> List<Profile> {
+  effort.add_passes(1, profiles.sum(profile => profile.entries.size))
   profiles.sort_by_int(profile => -profile.entries.size)
 
   var categories = List<Profile>(), votes = List.filled(context_count, List<Vote>())
@@ -70,6 +78,7 @@ fn merge_once(
     chosen = if profile.entries.size == context_count {
       by_outcomes.get_or_insert(profile.outcomes_by_context(), categories.size)
     } else {
+      effort.steps += profile.entries.sum(entry => votes[entry.context].size)
       best_category(profile, votes, edit scores, needs_agreement) else categories.size
     }
 

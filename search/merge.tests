@@ -13,7 +13,8 @@ fn merge_chart(chart: [Text]) -> (List<Int>, Int) {
     }
   }
 
-  merged = merge(lines, contexts, outcomes)
+  var effort = Effort {}
+  merged = merge(lines, contexts, outcomes, edit effort)
   (merged.categories.select(lines.first_rows()).ids, merged.rows_left)
 }
 

@@ -1,5 +1,6 @@
 // Looks for odd cases, by splitting a table with lenient merges and seeing which are outvoted.
 
+import ./effort { Effort }
 import ./groups { visit_groups }
 import ./lenient { LenientMerge, levels, merge_leniently }
 import ./node { Node, table_cells }
@@ -9,49 +10,78 @@ import ./tally { tally_outcomes }
 // How many first steps to go on from, at each level of leniency.
 const starts_per_level = 3
 
+// `cells` is a rough size of the chain that would have these rows as its exceptions.
+pub data Suspects { rows: List<Int>, cells: Int }
+
 // Returns sets of up to `budget` rows that may be worth setting aside, with the smallest first.
 //
 // Too strict a merge misses odd cases, and too lenient a one takes a real difference for some. Only
 // a proper split can tell which is which, so every level is tried, and every step gives a set.
-pub fn suspect_sets(original: Node, max_size: Int, budget: Int) -> List<List<Int>> {
+pub fn suspect_sets(
+  original: Node,
+  max_size: Int,
+  budget: Int,
+  edit effort: Effort,
+) -> List<Suspects> {
   hunt = Hunt { original, max_size, budget }
-  start = hunt.sketch(original.fields.map(field => field.values))
-  var sets = Set<List<Int>>()
-  hunt.explore(start, List.filled_by(levels.size, level => level), starts_per_level, edit sets)
-  sets.keys().sorted_by(set => set.size)
+  start = hunt.sketch(original.fields.map(field => field.values), cells_before: 0)
+  var sets = Map<List<Int>, Int>()
+  hunt.explore(
+    start,
+    List.filled_by(levels.size, level => level),
+    starts_per_level,
+    edit sets,
+    edit effort,
+  )
+  sets.map((rows, cells) => Suspects { rows, cells }).sorted_by(set => set.rows.size)
 }
 
 type Hunt { original: read Node, max_size: Int, budget: Int }
 
 // The last table of a split that's under way. Its columns keep a row for each case, so that each
 // has a vote, and `cells` counts the cases that agree in every column as one row.
-data Sketch { columns: List<Partition>, cells: Int, outvoted: List<Int> }
+// `cells_before` are those of the tables that feed it.
+data Sketch { columns: List<Partition>, cells: Int, cells_before: Int, outvoted: List<Int> }
 
 // A group to split off, the level to merge it at, and the cells that would replace a sketch's.
 data Step { members: List<Int>, level: Int, cells: Int }
 
 // Takes the best `width` steps for each of the levels, and then keeps taking the best one. Levels
-// often choose alike, and share the work for as long as they do.
-fn Hunt.explore(self, sketch: Sketch, at_levels: [Int], width: Int, edit sets: Set<List<Int>>) {
-  ranked = @ranked_steps(sketch, at_levels[at_levels.size - 1] + 1)
+// often choose alike, and share the work for as long as they do. `sets` has the fewest cells in all
+// of any sketch that outvotes each set.
+fn Hunt.explore(
+  self,
+  sketch: Sketch,
+  at_levels: [Int],
+  width: Int,
+  edit sets: Map<List<Int>, Int>,
+  edit effort: Effort,
+) {
+  ranked = @ranked_steps(sketch, at_levels[at_levels.size - 1] + 1, edit effort)
   var choosers = Map<Step, List<Int>>()
   for level in at_levels {
     for step in ranked[level].first_items(width) { choosers.get_or_insert(step, []).push(level) }
   }
 
   for step, chosen_at in choosers {
-    next = @after(sketch, step)
+    if effort.is_spent() { return }
+    next = @after(sketch, step, edit effort)
 
     // The merge only had an estimate to keep within the budget.
     if next.outvoted.size > @budget { continue }
-    if not next.outvoted.is_empty() { sets.add(next.outvoted) }
+    if not next.outvoted.is_empty() {
+      cells =
+        next.cells_before + next.cells + table_cells(next.outvoted.size, @original.fields.size)
+      edit fewest = sets.get_or_insert(next.outvoted, cells)
+      fewest = min(fewest, cells)
+    }
 
     // allow(may-not-terminate): each step leaves fewer cells in the sketch.
-    @explore(next, chosen_at, 1, edit sets)
+    @explore(next, chosen_at, 1, edit sets, edit effort)
   }
 }
 
-fn Hunt.sketch(self, take columns: List<Partition>) -> Sketch {
+fn Hunt.sketch(self, take columns: List<Partition>, cells_before: Int) -> Sketch {
   rows = Partition.joint(columns, @original.row_count())
   tallies = tally_outcomes(rows, @original.outcomes)
   var outvoted = List<Int>()
@@ -59,19 +89,26 @@ fn Hunt.sketch(self, take columns: List<Partition>) -> Sketch {
     if outcome != tallies[rows.ids[case]].outcome { outvoted.push(case) }
   }
 
-  Sketch { cells: table_cells(rows.count, columns.size), columns, outvoted }
+  Sketch { cells: table_cells(rows.count, columns.size), cells_before, columns, outvoted }
 }
 
 // For each level, the steps that save cells and are at most that lenient, with the best first.
-fn Hunt.ranked_steps(self, sketch: Sketch, level_count: Int) -> List<List<Step>> {
+fn Hunt.ranked_steps(
+  self,
+  sketch: Sketch,
+  level_count: Int,
+  edit effort: Effort,
+) -> List<List<Step>> {
   var ranked = List.filled(level_count, List<Step>())
   visit_groups(
     sketch.columns,
     @original.row_count(),
     @max_size,
     (members, combinations, contexts) => {
+      if effort.is_spent() { return }
+      effort.add_passes(3, @original.row_count())
       var best: Step? = none
-      for level, merged in @merges(sketch, combinations, contexts, level_count) {
+      for level, merged in @merges(sketch, combinations, contexts, level_count, edit effort) {
         if @cells_after(sketch, members.size, merged) is some(cells)
             and cells < (best?.cells else sketch.cells) {
           best = Step { members, level, cells }
@@ -91,6 +128,7 @@ fn Hunt.merges(
   combinations: Partition,
   contexts: Partition,
   level_count: Int,
+  edit effort: Effort,
 ) -> List<LenientMerge> {
   merge_leniently(
     combinations,
@@ -98,6 +136,7 @@ fn Hunt.merges(
     @original.outcomes,
     level_count,
     @budget - sketch.outvoted.size,
+    edit effort,
   )
 }
 
@@ -112,7 +151,8 @@ fn Hunt.cells_after(self, sketch: Sketch, size: Int, merged: LenientMerge) -> In
 }
 
 // Works the step's merge out again, since keeping one for every group would take too much memory.
-fn Hunt.after(self, sketch: Sketch, step: Step) -> Sketch {
+fn Hunt.after(self, sketch: Sketch, step: Step, edit effort: Effort) -> Sketch {
+  effort.add_passes(2 * sketch.columns.size, @original.row_count())
   var columns = List<Partition>()
   for at, column in sketch.columns {
     if not step.members.has(at) { columns.push(column) }
@@ -120,10 +160,13 @@ fn Hunt.after(self, sketch: Sketch, step: Step) -> Sketch {
 
   combinations = Partition.joint(step.members.map(at => sketch.columns[at]), @original.row_count())
   contexts = Partition.joint(columns, @original.row_count())
-  categories = @merges(sketch, combinations, contexts, step.level + 1)[step.level].categories
+  categories =
+    @merges(sketch, combinations, contexts, step.level + 1, edit effort)[step.level].categories
+  var cells_before = sketch.cells_before
   if categories.count > 1 {
+    cells_before += table_cells(combinations.count, step.members.size)
     columns.insert(step.members[0], categories.select(combinations.ids))
   }
 
-  @sketch(columns)
+  @sketch(columns, cells_before)
 }

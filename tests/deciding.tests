@@ -12,19 +12,31 @@ fn placed(items: [Text], others: [Text], place: Int) -> List<Text> {
   others[..place] + items + others[place..]
 }
 
-test "the one input that decides the outcome is kept, wherever its column stands" {
-  place = each(0..12)
+// Has 200 cases of 12 inputs. The column at `place` gives the outcome, but for the mistaken cases.
+fn one_input_table(place: Int, mistakes: [Int]) -> Table {
   names = numbered_inputs(12)
-  var draws = Draws {}, original = Table(placed(names[..1], names[1..], place), "outcome")
-  for _ in 0..200 {
+  var draws = Draws {}, made = Table(placed(names[..1], names[1..], place), "outcome")
+  for case in 0..200 {
     values = List.filled_by(12, _ => "{draws.next() % 10}")
-    outcome = if values[0] < "5" { "accept" } else { "refer" }
-    original.add(placed(values[..1], values[1..], place), outcome)
+    outcome = if (values[0] < "5") != mistakes.has(case) { "accept" } else { "refer" }
+    made.add(placed(values[..1], values[1..], place), outcome)
   }
 
-  chain = split(original)
+  made
+}
+
+test "the one input that decides the outcome is kept, wherever its column stands" {
+  chain = split(one_input_table(each(0..12), mistakes: []))
   expect chain.tables.map(heading) == ["i0 -> outcome"] and chain.cells() == 20
-  expect chain.unused_inputs().map(column => column.name) == names[1..]
+  expect chain.unused_inputs().map(column => column.name) == numbered_inputs(12)[1..]
+}
+
+test "mistakes against the one deciding input are found, wherever its column stands" {
+  place = each(0, 1, 6, 11)
+  original = one_input_table(place, mistakes: [50, 120])
+  chain = split(original, max_exceptions: 3)
+  expect chain.tables.map(heading) == ["i0 -> outcome"]
+  expect chain.exceptions.rows.keys() == [original.rows.key_at(50), original.rows.key_at(120)]
 }
 
 test "irrelevant columns don't hide the insurer's rule, on either side of it" {

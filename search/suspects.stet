@@ -33,6 +33,7 @@ pub fn suspect_sets(
     edit sets,
     edit effort,
   )
+  if hunt.best_few_inputs(start, edit effort) is some(few) { hunt.record(few, edit sets) }
   sets.map((rows, cells) => Suspects { rows, cells }).sorted_by(set => set.rows.size)
 }
 
@@ -47,8 +48,7 @@ data Sketch { columns: List<Partition>, cells: Int, cells_before: Int, outvoted:
 data Step { members: List<Int>, level: Int, cells: Int }
 
 // Takes the best `width` steps for each of the levels, and then keeps taking the best one. Levels
-// often choose alike, and share the work for as long as they do. `sets` has the fewest cells in all
-// of any sketch that outvotes each set.
+// often choose alike, and share the work for as long as they do.
 fn Hunt.explore(
   self,
   sketch: Sketch,
@@ -69,16 +69,38 @@ fn Hunt.explore(
 
     // The merge only had an estimate to keep within the budget.
     if next.outvoted.size > @budget { continue }
-    if not next.outvoted.is_empty() {
-      cells =
-        next.cells_before + next.cells + table_cells(next.outvoted.size, @original.fields.size)
-      edit fewest = sets.get_or_insert(next.outvoted, cells)
-      fewest = min(fewest, cells)
-    }
+    @record(next, edit sets)
 
     // allow(may-not-terminate): each step leaves fewer cells in the sketch.
     @explore(next, chosen_at, 1, edit sets, edit effort)
   }
+}
+
+// `sets` has the fewest cells in all of any sketch that outvotes each set.
+fn Hunt.record(self, sketch: Sketch, edit sets: Map<List<Int>, Int>) {
+  if sketch.outvoted.is_empty() { return }
+  edit fewest = sets.get_or_insert(sketch.outvoted, Int.max_value())
+  fewest = min(fewest, @total_cells(sketch))
+}
+
+fn Hunt.total_cells(self, sketch: Sketch) -> Int {
+  sketch.cells_before + sketch.cells + table_cells(sketch.outvoted.size, @original.fields.size)
+}
+
+// Tries each small group as the only inputs, since steps may drop those and keep the noise, as
+// deciding.stet explains.
+fn Hunt.best_few_inputs(self, start: Sketch, edit effort: Effort) -> Sketch? {
+  var best: Sketch? = none, fewest = @total_cells(start)
+  visit_groups(start.columns, @original.row_count(), @max_size, (members, _, _) => {
+    effort.add_passes(5 + members.size, @original.row_count())
+    few = @sketch(members.map(at => start.columns[at]), cells_before: 0)
+    if few.outvoted.size <= @budget and @total_cells(few) < fewest {
+      fewest = @total_cells(few)
+      best = few
+    }
+  })
+
+  best
 }
 
 fn Hunt.sketch(self, take columns: List<Partition>, cells_before: Int) -> Sketch {

@@ -45,13 +45,34 @@ test "a category that hasn't been named has its number" {
   expect sheets[0].text.starts_with("sky,wind,category 1\r\nsun,calm,#1\r\n")
 }
 
-test "the exceptions come first, with no remarks" {
+test "an input that no table reads has its values listed, on a sheet that counts for no cells" {
+  chain = split(table_of(["country age verdict", "UK young refer", "UK old accept"]))
+  expect chain.sheets() == [
+    sheet("1 inputs left out", ["input,value", "country,UK"]),
+    sheet("2 verdict", ["age,verdict", "young,refer", "old,accept"]),
+  ]
+  expect chain.cells() == 4
+  expect chain.report() == """
+    age    ->  verdict
+    young  ->  refer
+    old    ->  accept
+
+    Inputs that aren't needed: country
+    Cells: 4, from 6
+
+    """
+}
+
+test "the exceptions come first, with no remarks, and then the inputs that only they read" {
   expect split(weather(), min_saving: 10, max_exceptions: 3).sheets() == [
     sheet("1 exceptions", [
       "sky,wind,day,plan", "sun,calm,Friday,cycle", "sun,calm,Saturday,hike",
       "sun,calm,Sunday,swim",
     ]),
-    sheet("2 plan", ["day,plan", "Friday,bus", "Saturday,shop", "Sunday,read"]),
+    sheet("2 inputs left out", [
+      "input,value", "sky,sun", "sky,rain", "sky,snow", "wind,calm", "wind,gale",
+    ]),
+    sheet("3 plan", ["day,plan", "Friday,bus", "Saturday,shop", "Sunday,read"]),
   ]
 }
 
@@ -74,9 +95,11 @@ test "a row that gives inferred answers has a note, in a column after the outcom
 
 test "the exceptions have no notes" {
   chain = split(weather(has_snowy_sundays: false), min_saving: 10, max_exceptions: 3)
+  complete = split(weather(), min_saving: 10, max_exceptions: 3).sheets()
   expect chain.sheets() == [
-    split(weather(), min_saving: 10, max_exceptions: 3).sheets()[0],
-    sheet("2 plan", ["day,plan,note", "Friday,bus,", "Saturday,shop,", "Sunday,read,{note}"]),
+    complete[0],
+    complete[1],
+    sheet("3 plan", ["day,plan,note", "Friday,bus,", "Saturday,shop,", "Sunday,read,{note}"]),
   ]
 }
 
@@ -89,7 +112,10 @@ test "a gap that no row answers needs no notes" {
 test "the notes don't take the name of a column, even one that no table reads" {
   var plans = table_of(["note plan", "a walk", "b walk"])
   plans.mention(["c"])
-  expect split(plans).sheets() == [sheet("1 plan", ["plan,note 2", "walk,{note}"])]
+  expect split(plans).sheets() == [
+    sheet("1 inputs left out", ["input,value", "note,a", "note,b", "note,c"]),
+    sheet("2 plan", ["plan,note 2", "walk,{note}"]),
+  ]
 }
 
 test "a cell is quoted if it has a quote or the chosen separator" {
@@ -115,7 +141,10 @@ test "a table with no inputs has one column" {
 
   expect split(verdicts, max_exceptions: 1).sheets() == [
     sheet("1 exceptions", ["a,b,c,verdict", "3,3,3,refer"]),
-    sheet("2 verdict", ["verdict", "accept"]),
+    sheet("2 inputs left out", [
+      "input,value", "a,1", "a,2", "a,3", "b,1", "b,2", "b,3", "c,1", "c,2", "c,3",
+    ]),
+    sheet("3 verdict", ["verdict", "accept"]),
   ]
 }
 

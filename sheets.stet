@@ -8,17 +8,22 @@ pub data Sheet { title: Text, text: Text }
 // and then the linked tables. If any rows give inferred answers, the last sheet has one more
 // column, with a note on each of them.
 pub fn Chain.sheets(self, separator: csv.Separator = ',') -> List<Sheet> {
-  spec first = if @exceptions.rows.is_empty() { 0 } else { 1 }
+  spec has_exceptions = not @exceptions.rows.is_empty()
+  spec leaves_out = @original.inputs.any(input => not @reads(input))
+  spec first = (if has_exceptions { 1 } else { 0 }) + (if leaves_out { 1 } else { 0 })
 
   // Read back as CSV, each sheet has its table's names and values exactly, in order.
   claim result.size == first + @tables.size
-  claim if first == 1 {
+  claim if has_exceptions {
     shows_table(read_back(result[0].text, separator), @exceptions)
   }
 
   claim every at, link in @tables {
     shows_table(read_back(result[first + at].text, separator), link)
   }
+
+  // Every input is on some sheet, so a reader can tell a value that the original never mentioned.
+  claim if leaves_out { @lists_left_out(read_back(result[first - 1].text, separator)) }
 
   // A reader is never given a guess without a note.
   claim @notes_every_guess(read_back(result[result.size - 1].text, separator))
@@ -133,6 +138,26 @@ spec fn shows_line(cells: [List<u8>], inputs: [Text], output: Str) -> Bool {
   inputs.size < cells.size <= inputs.size + 2
     and (every at, input in inputs { cells[at] == input.bytes })
     and cells[inputs.size] == output.bytes
+}
+
+spec fn Chain.reads(self, input: Column) -> Bool { @tables.any(link => link.reads(input.name)) }
+
+// Whether the lines below the header are the known values of the inputs that no table reads.
+spec fn Chain.lists_left_out(self, found: [List<List<u8>>]) -> Bool {
+  (every input in @original.inputs {
+    @reads(input) or every value in input.values {
+      any line in 1..found.size { shows_value(found[line], input, value) }
+    }
+  })
+    and every line in 1..found.size {
+      any input in @original.inputs {
+        not @reads(input) and any value in input.values { shows_value(found[line], input, value) }
+      }
+    }
+}
+
+spec fn shows_value(cells: [List<u8>], input: Column, value: Str) -> Bool {
+  cells.size == 2 and cells[0] == input.name.bytes and cells[1] == value.bytes
 }
 
 // Whether each unspecified case that gets an answer gets it from a row that has the note. `found`

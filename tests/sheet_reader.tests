@@ -2,7 +2,7 @@
 
 import csv
 import random
-import ../tablesplit { Chain, Table, split }
+import ../tablesplit { Chain, Sheet, Table, split }
 import ./plain
 import ./planted
 
@@ -75,25 +75,42 @@ fn name_everything(edit chain: Chain, words: [Text]) {
 data Opened { inputs: List<Text>, output: Text, rows: List<OpenedRow> }
 data OpenedRow { values: List<Text>, outcome: Text, has_note: Bool }
 
-// Checks that each sheet has exactly its table's cells, in order, and at most a column of notes.
-fn open_sheets(chain: Chain, separator: csv.Separator) -> List<Opened> {
-  tables = if chain.exceptions.rows.is_empty() {
-    chain.tables
-  } else {
-    [chain.exceptions] + chain.tables
+// `listed` has the values of each input on the sheet of those that are left out.
+data Workbook { tables: List<Opened>, listed: Map<Text, List<Text>> }
+
+fn open_sheets(chain: Chain, separator: csv.Separator) -> Workbook {
+  var sheets = chain.sheets(separator), listed = Map<Text, List<Text>>()
+  var titles: List<Text> = chain.tables.map(link => link.output.name)
+  first = min(chain.exceptions.rows.size, 1)
+  left_out = chain.original.inputs.filter(
+    input => not chain.tables.any(link => link.inputs.any(column => column.name == input.name))
+  )
+
+  if not left_out.is_empty() { titles.insert(0, "inputs left out") }
+  if first == 1 { titles.insert(0, "exceptions") }
+  expect sheets.map(sheet => sheet.title)
+    == List.filled_by(titles.size, at => "{at + 1} {titles[at]}")
+  expect sheets.all(
+    sheet => sheet.text.ends_with("\r\n") and not sheet.text.starts_with("\u{feff}")
+  )
+
+  if not left_out.is_empty() {
+    lines = csv.rows(sheets.remove(first).text, separator)
+    expect lines[0] == ["input", "value"] and lines.all(cells => cells.size == 2)
+    expect lines[1..].map(cells => (cells[0], cells[1]))
+      == left_out.flat_map(input => input.values.map(value => (input.name, value)))
+    for cells in lines[1..] { listed.get_or_insert(cells[0], []).push(cells[1]) }
   }
 
-  sheets = chain.sheets(separator)
-  expect sheets.size == tables.size
+  tables = if first == 0 { chain.tables } else { [chain.exceptions] + chain.tables }
+  Workbook { tables: open_tables(sheets, tables, separator), listed }
+}
+
+// Checks that each sheet has exactly its table's cells, in order, and at most a column of notes.
+fn open_tables(sheets: [Sheet], tables: [Table], separator: csv.Separator) -> List<Opened> {
   List.filled_by(sheets.size, at => {
     link = tables[at]
-    is_exceptions = at < tables.size - chain.tables.size
-    expect sheets[at].title
-      == "{at + 1} {if is_exceptions { "exceptions" } else { link.output.name }}"
-
-    text = sheets[at].text
-    expect text.ends_with("\r\n") and not text.starts_with("\u{feff}")
-    lines = csv.rows(text, separator)
+    lines = csv.rows(sheets[at].text, separator)
     header = lines[0]
     width = link.inputs.size
     rows = lines[1..].map(cells => OpenedRow {
@@ -113,10 +130,14 @@ fn open_sheets(chain: Chain, separator: csv.Separator) -> List<Opened> {
 
 // The first matching row that gives the outcome. Titles play no part, since a category or the
 // outcome may be called "exceptions" too.
-fn trace_case(opened: [Opened], original: Table, values: [Text]) -> OpenedRow? {
+fn trace_case(opened: Workbook, original: Table, values: [Text]) -> OpenedRow? {
   var known = Map<Text, Text>()
   for at, column in original.inputs { known[column.name] = values[at] }
-  for sheet in opened {
+  for input, listed in opened.listed {
+    if not listed.has(known[input]) { return none }
+  }
+
+  for sheet in opened.tables {
     wanted = sheet.inputs.filter_map(name => known.get(name))
     row = sheet.rows.first_where(row => row.values == wanted) else continue
     if sheet.output == original.output.name { return row }
@@ -126,7 +147,7 @@ fn trace_case(opened: [Opened], original: Table, values: [Text]) -> OpenedRow? {
   none
 }
 
-test "the sheets give every specified outcome, and no guess without a note" (
+test "the sheets give every specified outcome, no guess without a note, and none for a new value" (
   seed: u64,
   limit: u8,
   other_separator: csv.Separator,
@@ -153,7 +174,16 @@ test "the sheets give every specified outcome, and no guess without a note" (
     }
   }
 
-  expect opened.sum(sheet => sheet.rows.count(row => row.has_note)) == guesses.size
+  expect opened.tables.sum(sheet => sheet.rows.count(row => row.has_note)) == guesses.size
+
+  // No answer comes of a value that was never mentioned, even if another column has it.
+  for values, _ in original.rows {
+    for at, input in original.inputs {
+      var foreign = copy values
+      foreign[at] = words.first_where(word => not input.values.has(word)) else panic("few are used")
+      expect trace_case(opened, original, foreign) is none
+    }
+  }
 }
 
 test "any text arrives as it is, as a name or a value" (

@@ -1,12 +1,7 @@
 # Notes
 
 ## Open questions
-- **Is a column of notes the right way for sheets to mark inferred answers?** The sheets' ticket has
-  only the inputs and the output, but SPEC.md says that an inferred answer is always marked, and a
-  sheet's reader can't ask `answer`. So if a row gives inferred answers, the last sheet has one more
-  column, with a note on each row that the report marks. All other sheets are as the ticket says.
-  Like the report, a note doesn't say which of its row's cases were unspecified. That would take a
-  list of cases that can be as long as the original.
+None.
 
 ## Rules that must always hold
 1. Every case that I specified gets exactly my outcome from the chain, be it an exception or not.
@@ -22,6 +17,8 @@
 10. If no more inputs than the largest group size decide every outcome that I specified, the chain
     has no more cells than a table of just those, wherever their columns stand, provided that this
     table saves the minimum.
+11. The sheets show every input of mine, so no reader is led to an answer for a value that I never
+    mentioned.
 
 ## Other rules
 - Cells are counted as they're written: one for each input and one for the outcome, in each
@@ -56,6 +53,9 @@
 - In CSV, cells are trimmed of any Unicode white space, empty rows are skipped, and a blank input or
   column name is refused. A row with a blank outcome doesn't cancel another row that specifies the
   same case.
+- The sheet of inputs left out has them in the original's order, and each one's values in order of
+  first mention. That includes a value that only an exception or an unspecified case has.
+- Like the report's mark, a sheet's note doesn't say which of its row's cases were unspecified.
 - The sheets' column of notes is called "note", or "note 2" and so on if the chain or the original
   has a column of that name.
 - In a sheet, a line break is a CR or an LF. A cell is also quoted if it starts with U+FEFF, which

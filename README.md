@@ -70,7 +70,7 @@ demo/main.stet does the same for an insurer's table of 243 cases in a CSV file. 
 | `chain.answer(values)` | Returns `:specified(outcome)`, `:inferred(outcome)` or `:unanswered`. It fails on a value that the table never mentioned. |
 | `chain.name_category(category, name)`, `chain.name_value(category, label, name)` | Rename a category or one of its values. They fail if the name is in use. |
 | `chain.report()` | The tables as text, with a mark on each row that gives inferred answers. |
-| `chain.sheets(separator = ',')` | The tables as CSV, with a `title` and a `text` for each. |
+| `chain.sheets(separator = ',')` | The tables as CSV, and a list of any inputs left out, with a `title` and a `text` for each. |
 | `chain.inferring_rows()`, `chain.unused_inputs()`, `chain.exception_only_inputs()`, `chain.cells()` | The report's facts, for a layout of your own. |
 
 Ask `chain.answer` about a case, and don't look it up in `chain.tables` yourself: a table can't
@@ -146,8 +146,11 @@ foul,Saturday,shop,
 foul,Sunday,read,This row also answers cases that were unspecified. Those answers are inferred.
 ```
 Read the sheets in order. If there are exceptions, they come first, as `1 exceptions`, and a case
-that's listed there has its outcome and goes no further. Each other sheet gives a category for a
-later one to read, and the last gives the outcome.
+that's listed there has its outcome and goes no further. If any input is read by no linked table,
+the next sheet is `inputs left out`, with its number. Under the header `input,value`, it lists the
+known values of those inputs, and counts for no cells. **A case has no answer if its value for one
+of those inputs isn't listed.** Each other sheet gives a category for a later one to read, and the
+last gives the outcome.
 
 The `note` column is only there if a row gives inferred answers, as the snowy Sundays make one do
 here. It's on the last sheet, after the outcome. Remove it before you give that sheet to `read_csv`,
@@ -201,11 +204,13 @@ rest on the claims of Stet's csv package.
   linked tables give it. That their rows are in the original's order is only tested.
 - **Marks.** `inferring_rows` has every row of the last table that gives an inferred answer. That it
   has no other row, and that `report` prints a mark on just those rows, is only tested.
-- **Sheets.** There's one for the exceptions, if there are any, and then one for each linked table.
-  Each has its table's header and rows, in order, so it gives the same outcomes. A CSV reader finds
-  every name and value exactly as it is, though `read_csv` would then trim it. On the last sheet,
-  each row that gives an inferred answer has the note. That no line has an extra cell, other than in
-  the notes' column, is only tested.
+- **Sheets.** There's one for the exceptions, if there are any, and one for each linked table. Each
+  has its table's header and rows, in order, so it gives the same outcomes. If any input is read by
+  no linked table, a sheet before theirs lists every known value of those inputs, and no other. Its
+  header and order, and that it has no repeats, are only tested. A CSV reader finds every name and
+  value exactly as it is, though `read_csv` would then trim it. On the last sheet, each row that
+  gives an inferred answer has the note. That no line has an extra cell, other than in the notes'
+  column, is only tested.
 - **Naming** changes no answer, whether specified, inferred or unanswered, and leaves the original
   and the exceptions as they were. It's refused only if there's no such category or value, or the
   name is in use, and then it changes nothing. Which names count as in use for a category is only
@@ -250,7 +255,8 @@ Naming checks the first three rules again, and keeps each table's number of rows
   follows every case of a generated table through it.
 - The sheets' titles, their line endings and which cells are quoted. That no other row has a note,
   and that the notes' column has a name of its own and is only there when it's needed. A test
-  follows every case of a generated table through the sheets, with awkward names and values.
+  follows every case of a generated table through the sheets, with awkward names and values, and
+  checks that a value which was never mentioned leads to no answer.
 - That `read_csv` accepts a valid text, keeps the values of rows with a blank outcome, and reports
   the right line.
 - Which error a refusal gives, and its message.

@@ -4,9 +4,12 @@ part of chain
 
 pub data Sheet { title: Text, text: Text }
 
-// One sheet for each table, in the order in which they're read: the exceptions, if there are any,
-// and then the linked tables. If any rows give inferred answers, the last sheet has one more
-// column, with a note on each of them.
+const exceptions_title = "exceptions"
+const left_out_title = "inputs left out"
+
+// The sheets, in the order in which they're read: the exceptions, if there are any, the known
+// values of any inputs that no linked table reads, and then the linked tables. If any rows give
+// inferred answers, the last sheet has one more column, with a note on each of them.
 pub fn Chain.sheets(self, separator: csv.Separator = ',') -> List<Sheet> {
   spec has_exceptions = not @exceptions.rows.is_empty()
   spec leaves_out = @original.inputs.any(input => not @reads(input))
@@ -23,14 +26,26 @@ pub fn Chain.sheets(self, separator: csv.Separator = ',') -> List<Sheet> {
   }
 
   // Every input is on some sheet, so a reader can tell a value that the original never mentioned.
-  claim if leaves_out { @lists_left_out(read_back(result[first - 1].text, separator)) }
+  claim if leaves_out {
+    @lists_left_out(read_back(result[first - 1].text, separator))
+  }
 
   // A reader is never given a guess without a note.
   claim @notes_every_guess(read_back(result[result.size - 1].text, separator))
 
   var sheets = List<Sheet>()
   if not @exceptions.rows.is_empty() {
-    sheets.push(Sheet { title: "1 exceptions", text: to_csv(lines_of(@exceptions), separator) })
+    sheets.push(Sheet {
+      title: "1 {exceptions_title}",
+      text: to_csv(lines_of(@exceptions), separator),
+    })
+  }
+
+  if @original.inputs.any(input => @is_unused(input)) {
+    sheets.push(Sheet {
+      title: "{sheets.size + 1} {left_out_title}",
+      text: @left_out_text(separator),
+    })
   }
 
   for at, link in @tables {
@@ -44,6 +59,28 @@ pub fn Chain.sheets(self, separator: csv.Separator = ',') -> List<Sheet> {
   }
 
   sheets
+}
+
+fn Chain.left_out_text(self, separator: csv.Separator) -> Text {
+  claim @lists_left_out(read_back(result, separator))
+
+  lines = @left_out_lines()
+  text = to_csv(lines, separator)
+  proof listed_values_read_back(self, lines, read_back(text, separator))
+  text
+}
+
+fn Chain.left_out_lines(self) -> List<List<Text>> {
+  claim result.size > 0 and every line in result { line.size == 2 }
+  claim @has_all_left_out(result)
+  claim @has_only_left_out(result)
+
+  var lines: List<List<Text>> = [["input", "value"]]
+  for input in @original.inputs {
+    if @is_unused(input) { lines += input.values.map(value => [input.name, value]) }
+  }
+
+  lines
 }
 
 // A note has a cell of its own, since a mark in the outcome's cell would change the outcome.
@@ -158,6 +195,32 @@ spec fn Chain.lists_left_out(self, found: [List<List<u8>>]) -> Bool {
 
 spec fn shows_value(cells: [List<u8>], input: Column, value: Str) -> Bool {
   cells.size == 2 and cells[0] == input.name.bytes and cells[1] == value.bytes
+}
+
+// These two say the same of the lines before they're written, which is where the proof starts.
+spec fn Chain.has_all_left_out(self, lines: [List<Text>]) -> Bool {
+  every input in @original.inputs {
+    @reads(input) or every value in input.values {
+      any line in 1..lines.size { is_line(lines[line], input, value) }
+    }
+  }
+}
+
+spec fn Chain.has_only_left_out(self, lines: [List<Text>]) -> Bool {
+  every line in 1..lines.size {
+    any input in @original.inputs {
+      not @reads(input) and any value in input.values { is_line(lines[line], input, value) }
+    }
+  }
+}
+
+spec fn is_line(line: [Text], input: Column, value: Str) -> Bool {
+  line.size == 2 and line[0] == input.name and line[1] == value
+}
+
+proof fn listed_values_read_back(chain: Chain, lines: [List<Text>], found: [List<List<u8>>]) {
+  require has_lines(found, lines), chain.has_all_left_out(lines), chain.has_only_left_out(lines)
+  claim chain.lists_left_out(found)
 }
 
 // Whether each unspecified case that gets an answer gets it from a row that has the note. `found`

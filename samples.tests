@@ -66,3 +66,17 @@ pub fn Draws.next(edit self) -> Int {
 
 // The names "i0", "i1" and so on.
 pub fn numbered_inputs(count: Int) -> List<Text> { List.filled_by(count, at => "i{at}") }
+
+// This is README.md's table of plans, with or without its gap.
+pub fn weather(has_snowy_sundays: Bool = true) -> Table {
+  var plans = Table(["sky", "wind", "day"], "plan")
+  for values in every_case(["sun rain snow", "calm gale"].map(words_of)) {
+    is_fine = values == ["sun", "calm"]
+    plans.add(values + ["Friday"], if is_fine { "cycle" } else { "bus" })
+    plans.add(values + ["Saturday"], if is_fine { "hike" } else { "shop" })
+    if values[0] == "snow" and not has_snowy_sundays { continue }
+    plans.add(values + ["Sunday"], if is_fine { "swim" } else { "read" })
+  }
+
+  plans
+}

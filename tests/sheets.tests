@@ -1,22 +1,9 @@
 // The exact titles and texts of a chain's sheets.
 
-import ../samples { every_case, table_of, words_of }
+import ../samples { every_case, table_of, weather, words_of }
 import ../tablesplit { Chain, Sheet, Table, read_csv, split }
 
 fn sheet(title: Str, lines: [Text]) -> Sheet { Sheet { title, text: lines.join("\r\n") + "\r\n" } }
-
-fn weather(has_snowy_sundays: Bool = true) -> Table {
-  var plans = Table(["sky", "wind", "day"], "plan")
-  for values in every_case(["sun rain snow", "calm gale"].map(words_of)) {
-    is_fine = values == ["sun", "calm"]
-    plans.add(values + ["Friday"], if is_fine { "cycle" } else { "bus" })
-    plans.add(values + ["Saturday"], if is_fine { "hike" } else { "shop" })
-    if values[0] == "snow" and not has_snowy_sundays { continue }
-    plans.add(values + ["Sunday"], if is_fine { "swim" } else { "read" })
-  }
-
-  plans
-}
 
 fn named_chain(plans: Table) -> Chain {
   var chain = split(plans, min_saving: 10)

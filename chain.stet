@@ -113,7 +113,9 @@ pub fn Chain.name_category(edit self, category: Str, name: Str) fails NameError 
 
   // It's only refused for a reason, and otherwise it changes that name and nothing else.
   claim succeeds
-    == ((old self).has_category(category) and (name == category or not (old self).has_column(name)))
+    == ((old self).has_category(category)
+      and (name == category
+        or (not (old self).has_column(name) and is_clear(name) and not is_sheet_title(name))))
   claim @tables.size == old @tables.size
   claim if succeeds {
     every at, link in old @tables { has_column_renamed(@tables[at], link, category, name) }
@@ -143,7 +145,7 @@ pub fn Chain.name_value(edit self, category: Str, label: Str, name: Str) fails N
   claim succeeds == (old @tables)[..old @tables.size - 1].any(
     link => link.output.name == category
       and link.output.values.has(label)
-      and (name == label or not link.output.values.has(name))
+      and (name == label or (not link.output.values.has(name) and is_clear(name)))
   )
   claim @tables.size == old @tables.size
   claim if succeeds {
@@ -180,6 +182,14 @@ spec fn answers_alike(a: Chain, b: Chain) -> Bool {
   identical(a.original, b.original) and every values: List<Text> {
     outcome_for(a.tables, a.original, values) == outcome_for(b.tables, b.original, values)
   }
+}
+
+// Whether a name can be seen, and has no space around it to make it look like another.
+spec fn is_clear(name: Str) -> Bool { name.size > 0 and unicode.trim(name) == name }
+
+// Whether a category's sheet would pass for one of those that are read in another way.
+spec fn is_sheet_title(name: Str) -> Bool {
+  name.lower_ascii() == "exceptions" or name.lower_ascii() == "inputs left out"
 }
 
 spec fn Chain.has_category(self, name: Str) -> Bool {

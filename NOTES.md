@@ -45,7 +45,9 @@ None.
   columns. Their values are "#1", "#2" and so on, in the order in which the original reaches them,
   leaving out the exceptions.
 - A category's table lists its rows by value. The last table keeps the original's order.
-- The original's columns and values can't be renamed.
+- The original's columns and values can't be renamed, and the limits on names don't apply to them.
+- In naming, white space is what reading CSV trims. So an invisible character that isn't white
+  space, such as U+200B, is allowed.
 - If every specified case has the same outcome, the chain is one table with no inputs and one row,
   provided that this saves `min_saving` cells.
 - The report's mark is `(*)`, with more stars if a name or a value in its tables contains that. The

@@ -68,7 +68,7 @@ demo/main.stet does the same for an insurer's table of 243 cases in a CSV file. 
 | `chain.exceptions` | The table of exceptions, which is read first. It has no rows if there are none. |
 | `chain.overrides()` | Each exception's `values` and `outcome`, and `tables_give`, which is what the linked tables alone would give it, or none. |
 | `chain.answer(values)` | Returns `:specified(outcome)`, `:inferred(outcome)` or `:unanswered`. It fails on a value that the table never mentioned. |
-| `chain.name_category(category, name)`, `chain.name_value(category, label, name)` | Rename a category or one of its values. They fail if the name is in use. |
+| `chain.name_category(category, name)`, `chain.name_value(category, label, name)` | Rename a category or one of its values. They fail if the name is in use, is empty, or begins or ends with white space. A category can't be called "exceptions" or "inputs left out", in capitals or not. |
 | `chain.report()` | The tables as text, with a mark on each row that gives inferred answers. |
 | `chain.sheets(separator = ',')` | The tables as CSV, and a list of any inputs left out, with a `title` and a `text` for each. |
 | `chain.inferring_rows()`, `chain.unused_inputs()`, `chain.exception_only_inputs()`, `chain.cells()` | The report's facts, for a layout of your own. |
@@ -212,9 +212,10 @@ rest on the claims of Stet's csv package.
   gives an inferred answer has the note. That no line has an extra cell, other than in the notes'
   column, is only tested.
 - **Naming** changes no answer, whether specified, inferred or unanswered, and leaves the original
-  and the exceptions as they were. It's refused only if there's no such category or value, or the
-  name is in use, and then it changes nothing. Which names count as in use for a category is only
-  tested.
+  and the exceptions as they were. A new name is refused exactly if there's no such category or
+  value, or the name is in use, is empty, is altered by the trimming that `read_csv` does, or would
+  call a category "exceptions" or "inputs left out". A refusal changes nothing. Which names count as
+  in use for a category is only tested.
 - **Columns.** `Table(…)` has the names that it's given, and is refused only if one is repeated.
 - **Contradictions.** `add` refuses a second outcome for a case. A refused row changes nothing, and
   an accepted one changes no other case.

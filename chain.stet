@@ -39,7 +39,13 @@ pub type Answer =
   | inferred(Text)   // The original doesn't have this case, so the outcome is only a guess.
   | unanswered       // Neither the original nor the chained tables have this case.
 
-pub type NameError = no_category(Text) | no_label(category: Text, label: Text) | taken(Text)
+pub type NameError =
+  | no_category(Text)
+  | no_label(category: Text, label: Text)
+  | taken(Text)
+  | empty
+  | padded(Text)    // It begins or ends with white space.
+  | reserved(Text)  // It's the title of a sheet that isn't a category's.
 
 NameError is Shown {
   fn text(self) -> Text {
@@ -47,6 +53,9 @@ NameError is Shown {
       :no_category(name) => "there is no category called \"{name}\""
       :no_label(category, label) => "the category \"{category}\" has no value \"{label}\""
       :taken(name) => "the name \"{name}\" is already in use"
+      :empty => "a name can't be empty"
+      :padded(name) => "the name \"{name}\" begins or ends with white space"
+      :reserved(name) => "a category can't be called \"{name}\", since that's another sheet's title"
     }
   }
 }
@@ -124,6 +133,9 @@ pub fn Chain.name_category(edit self, category: Str, name: Str) fails NameError 
   _ = @category(category)
   if name == category { return }
   if @has_column(name) { fail :taken(name) }
+  check_name(name)
+  lower = name.lower_ascii()
+  if lower == exceptions_title or lower == left_out_title { fail :reserved(name) }
 
   renamed = @tables.map(link => link.with_column_renamed(category, name))
   prove every values: List<Text> {
@@ -164,6 +176,7 @@ pub fn Chain.name_value(edit self, category: Str, label: Str, name: Str) fails N
 
   // Two values with one name would be merged, though they lead to different outcomes.
   if labels.has(name) { fail :taken(name) }
+  check_name(name)
 
   renaming = Renaming { column_name: category, from: label, to: name }
   proof free_in_every_table(@tables, @original, renaming)
@@ -175,6 +188,13 @@ pub fn Chain.name_value(edit self, category: Str, label: Str, name: Str) fails N
   }
 
   @replace_tables(renamed)
+}
+
+fn check_name(name: Str) fails NameError {
+  claim succeeds == is_clear(name)
+
+  if name.is_empty() { fail :empty }
+  if unicode.trim(name) != name { fail :padded(name) }
 }
 
 // Whether two chains give the same answer to every case, be it specified, inferred or unanswered.

@@ -135,6 +135,10 @@ test "a refusal's message names what was wrong" {
   expect "{NameError.no_category("sky")}" == `there is no category called "sky"`
   expect "{NameError.no_label("weather", "damp")}" == `the category "weather" has no value "damp"`
   expect "{NameError.taken("wet")}" == `the name "wet" is already in use`
+  expect "{NameError.empty}" == "a name can't be empty"
+  expect "{NameError.padded("low ")}" == `the name "low " begins or ends with white space`
+  expect "{NameError.reserved("Exceptions")}"
+    == `a category can't be called "Exceptions", since that's another sheet's title`
   expect "{TableError.unknown_value("wind", "gael")}" == `the column "wind" has no value "gael"`
 }
 

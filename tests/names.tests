@@ -7,8 +7,15 @@ fn unnamed_chain() -> Chain { split(weather(), min_saving: 10) }
 
 test "a category can't be blank, padded or called after another sheet" {
   var chain = unnamed_chain()
-  name = each("", " ", "day ", "exceptions", "Exceptions", "inputs left out")
-  expect chain.name_category("category 1", name) fails _
+  expect chain.name_category("category 1", "") fails :empty
+  for name in [" ", "day "] {
+    expect chain.name_category("category 1", name) fails :padded(name)
+  }
+
+  for name in ["exceptions", "Exceptions", "inputs left out"] {
+    expect chain.name_category("category 1", name) fails :reserved(name)
+  }
+
   expect chain.report() == unnamed_chain().report()
 }
 
@@ -16,7 +23,9 @@ test "a value can't be blank or padded" {
   var chain = unnamed_chain()
   chain.name_value("category 1", "#1", "low")
   before = chain.report()
-  expect chain.name_value("category 1", "#2", each("", "low ", " low", "low\u{a0}")) fails _
+  name = each("low ", " low", "low\u{a0}")
+  expect chain.name_value("category 1", "#2", "") fails :empty
+  expect chain.name_value("category 1", "#2", name) fails :padded(name)
   expect chain.report() == before
 }
 

@@ -2,6 +2,7 @@
 
 import csv
 import random
+import unicode
 import ../tablesplit { Chain, Sheet, Table, split }
 import ./plain
 import ./planted
@@ -64,12 +65,18 @@ fn name_everything(edit chain: Chain, words: [Text]) {
   for at, category in categories {
     for id, label in category.values.keys() {
       if id < words.size and not category.values.has(words[id]) {
-        chain.name_value(category.name, label, words[id])
+        chain.name_value(category.name, label, as_name(words[id]))
       }
     }
 
-    chain.name_category(category.name, words[words.size - 1 - at])
+    name = as_name(words[words.size - 1 - at])
+    chain.name_category(category.name, if name == "exceptions" { "<{name}>" } else { name })
   }
+}
+
+// Naming refuses a word that's empty or padded, so such a word is put in brackets.
+fn as_name(word: Str) -> Text {
+  if word.is_empty() or unicode.trim(word) != word { "<{word}>" } else { word }
 }
 
 data Opened { inputs: List<Text>, output: Text, rows: List<OpenedRow> }
@@ -128,8 +135,8 @@ fn open_tables(sheets: [Sheet], tables: [Table], separator: csv.Separator) -> Li
   })
 }
 
-// The first matching row that gives the outcome. Titles play no part, since a category or the
-// outcome may be called "exceptions" too.
+// The first matching row that gives the outcome. Titles play no part, since the outcome may be
+// called "exceptions" too.
 fn trace_case(opened: Workbook, original: Table, values: [Text]) -> OpenedRow? {
   var known = Map<Text, Text>()
   for at, column in original.inputs { known[column.name] = values[at] }

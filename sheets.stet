@@ -64,10 +64,7 @@ pub fn Chain.sheets(self, separator: csv.Separator = ',') -> List<Sheet> {
 fn Chain.left_out_text(self, separator: csv.Separator) -> Text {
   claim @lists_left_out(read_back(result, separator))
 
-  lines = @left_out_lines()
-  text = to_csv(lines, separator)
-  proof listed_values_read_back(self, lines, read_back(text, separator))
-  text
+  to_csv(@left_out_lines(), separator)
 }
 
 fn Chain.left_out_lines(self) -> List<List<Text>> {
@@ -216,11 +213,6 @@ spec fn Chain.has_only_left_out(self, lines: [List<Text>]) -> Bool {
 
 spec fn is_line(line: [Text], input: Column, value: Str) -> Bool {
   line.size == 2 and line[0] == input.name and line[1] == value
-}
-
-proof fn listed_values_read_back(chain: Chain, lines: [List<Text>], found: [List<List<u8>>]) {
-  require has_lines(found, lines), chain.has_all_left_out(lines), chain.has_only_left_out(lines)
-  claim chain.lists_left_out(found)
 }
 
 // Whether each unspecified case that gets an answer gets it from a row that has the note. `found`

@@ -40,7 +40,7 @@ pub fn split(
   max_group_size: Positive = 3,
   min_saving: Positive = 1,
   max_exceptions: Count = 0,
-) -> Chain uses Log {
+) -> Chain {
   claim identical(result.original, original)
   claim result.saves_at_least(min_saving)
   claim result.exceptions.rows.size <= max_exceptions

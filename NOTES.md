@@ -33,8 +33,8 @@ None.
   table reads have been left out.
 - Exceptions are kept only if the total is then smaller than with a limit of 0 and the same other
   options. They have the original's order of columns and rows.
-- In a large chain, exceptions that save next to nothing are passed over. Each has to lower the total
-  by a thousandth of it, rounded down, or by as many cells as its own row has, whichever is less.
+- Exceptions are passed over unless, on average, each lowers the total by more than a thousandth of
+  it, rounded down, or by more cells than its own row has.
 - A higher limit on exceptions needn't do as well as a lower one, other than 0.
 - An exception speaks for its own case alone. No other case is inferred from it, and no row is
   marked because of it. A value that only an exception has is still known.

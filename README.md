@@ -104,12 +104,13 @@ table of 648 cases with twelve odd rows takes 411 cells, or 209 with those rows 
 Allow a few more than you expect. If the limit is too low for all the odd rows, the search picks
 some, and a slightly higher limit may pick worse. If it's a large share of the table, ordinary cases
 may be set aside too, as they are here, since what counts is the cells. So may a correct row of one
-category that differs from another in just that row. Check an exception before you "mend" it.
+category that differs from another in just that row. Check an exception before you "mend" it. In a
+chain of 1,000 cells or more, exceptions that save next to nothing are passed over.
 
 There's no fixed limit on size: twelve mistyped prices were found among 50,000 zones by 20 weights.
 But two limits apply to a long list. That's one with over 100 zones, where zones × zones × weights
 is over 2.5 million, as with 360 zones by 20 weights.
-- A postcode is only matched with its zone if at least half of its prices are right.
+- A postcode is only matched with its zone if at least half of its prices agree with the zone's.
 - If many zones have prices in common, the search may only have time for the 50 with the fewest
   cases. A mistyped postcode counts as a zone of its own, so it can then be missed if more than 50
   zones are as small.
@@ -214,8 +215,8 @@ rest on the claims of Stet's csv package.
 - **Naming** changes no answer, whether specified, inferred or unanswered, and leaves the original
   and the exceptions as they were. A new name is refused exactly if there's no such category or
   value, or the name is in use, is empty, is altered by the trimming that `read_csv` does, or would
-  call a category "exceptions" or "inputs left out". A refusal changes nothing. Which names count as
-  in use for a category is only tested.
+  call a category "exceptions" or "inputs left out", in capitals or not. A refusal changes nothing.
+  Which names count as in use for a category is only tested.
 - **Columns.** `Table(…)` has the names that it's given, and is refused only if one is repeated.
 - **Contradictions.** `add` refuses a second outcome for a case. A refused row changes nothing, and
   an accepted one changes no other case.

@@ -33,6 +33,9 @@ pub type Count = Int where it >= 0
 // A split is kept only if it saves at least `min_saving` cells, so raise that for fewer categories
 // to name. If none is kept, the chain has one table.
 //
+// If up to `max_group_size` inputs decide every specified outcome, the chain has no more cells than
+// a table of just those, provided that this table saves `min_saving`.
+//
 // Up to `max_exceptions` specified cases may be set aside as exceptions, if that leaves fewer cells
 // in all than there would be with none.
 pub fn split(

@@ -48,4 +48,9 @@ test "a no-break space is padding, like any other space" {
   expect read_csv("sky,plan\nsun,\u{a0}", ',').rows.is_empty()
 }
 
+test "the separator isn't guessed" {
+  expect complaint("age;plan\nyoung;a\nold;b")
+    == `line 3: the case () has two outcomes, "young;a" and "old;b"`
+}
+
 test "no text makes the reader panic" (text: Text) { _ = complaint(text) }

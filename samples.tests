@@ -80,3 +80,13 @@ pub fn weather(has_snowy_sundays: Bool = true) -> Table {
 
   plans
 }
+
+// Has all 27 cases of three inputs. One is referred, and the others are accepted.
+pub fn referrals() -> Table {
+  var made = Table(["a", "b", "c"], "verdict")
+  for values in every_case(List.filled(3, words_of("1 2 3"))) {
+    made.add(values, if values == ["3", "3", "3"] { "refer" } else { "accept" })
+  }
+
+  made
+}

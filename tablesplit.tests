@@ -126,6 +126,20 @@ test "a hidden category is found in a table of 729 cases that is only half speci
   expect Set.of(pairs).size == 3 and chain.tables[0].output.values.size == 3
 }
 
+test "a star and a dash are ordinary values" {
+  chain = split(read_csv("size,rate\n*,low\n-,mid\nbig,high"))
+  expect chain.cells() == 6 and chain.original.cells() == 6
+  expect chain.answer(["*"]) == :specified("low") and chain.answer(["-"]) == :specified("mid")
+  expect chain.answer(["small"]) fails :unknown_value("size", "small")
+  expect "{TableError.unknown_value("size", "small")}" == `the column "size" has no value "small"`
+}
+
+test "a repeated header is a case like any other" {
+  chain = split(read_csv("age,verdict\nyoung,refer\nage,verdict\nold,accept"))
+  expect chain.cells() == 6 and chain.original.cells() == 6
+  expect chain.answer(["age"]) == :specified("verdict")
+}
+
 // A search that compared each row with every other would exceed the test's time limit.
 test "a long price list is split in good time" {
   var prices = Table(["weight", "zone"], "price")

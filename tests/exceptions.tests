@@ -1,7 +1,7 @@
 // Tables with one-off rows, and the exceptions that `split` finds in them.
 
 import random
-import ../samples { every_case, heading, table_of, words_of }
+import ../samples { every_case, heading, referrals, table_of, words_of }
 import ../tablesplit { Chain, Override, Table, split }
 import ./insurer { insurer_cases, insurer_inputs, usual_band }
 
@@ -142,19 +142,10 @@ test "a whole combination is set aside, but only if all of it may be" {
     """
 }
 
-fn referrals() -> Table {
-  var made = Table(["a", "b", "c"], "decision")
-  for values in every_case(List.filled(3, words_of("1 2 3"))) {
-    made.add(values, if values == ["3", "3", "3"] { "refer" } else { "accept" })
-  }
-
-  made
-}
-
 test "all but one case have the same outcome" {
   chain = split(referrals(), min_saving: each(1, 103), max_exceptions: 1)
   expect chain.exceptions.rows.keys() == [["3", "3", "3"]]
-  expect chain.tables.map(heading) == [" -> decision"] and chain.tables[0].rows.size == 1
+  expect chain.tables.map(heading) == [" -> verdict"] and chain.tables[0].rows.size == 1
   expect chain.inferring_rows().is_empty()
   expect chain.cells() == 5 and chain.original.cells() == 108
 }

@@ -2,7 +2,7 @@
 
 import random
 import ../samples { Draws }
-import ../tablesplit { Chain, Table, split }
+import ../tablesplit { Chain, Override, Table, split }
 
 // Has five postcodes for each zone, by 20 weights. At weight 7, the price is 1 too high for
 // postcode 100, and then for one in every `step`.
@@ -77,4 +77,35 @@ test "the exceptions are just the mistakes, however many zones and prices there 
   made = drawn_list(each(1, 2), zone_count: each(100, 1200, 2500), price_count: each(10, 10_000))
   chain = split(made.original, max_exceptions: 20)
   expect chain.exceptions.rows.keys() == made.mistakes.keys()
+}
+
+// The price goes by the postcode's last digit and the weight, but for one mistake. Setting that
+// aside saves 3 cells.
+fn list_with_one_mistake(last_postcode: Int) -> Table {
+  var made = Table(["postcode", "weight"], "price")
+  for postcode in 0..=last_postcode {
+    for weight in 0..=1 {
+      price = if (postcode, weight) == (100, 1) { 99 } else { postcode % 10 * 2 + weight }
+      made.add(["{postcode}", "{weight}"], "{price}")
+    }
+  }
+
+  made
+}
+
+test "an exception that saves 3 cells is kept in a chain of just under 3,000" {
+  original = list_with_one_mistake(last_postcode: 1465)
+  expect split(original).cells() == 2998
+
+  chain = split(original, max_exceptions: 1)
+  expect chain.overrides() == [Override { values: ["100", "1"], outcome: "99", tables_give: "1" }]
+  expect chain.cells() == 2995
+}
+
+test "an exception that saves 3 cells is passed over in a chain of 3,000" {
+  original = list_with_one_mistake(last_postcode: 1466)
+  expect split(original).cells() == 3000
+
+  chain = split(original, max_exceptions: 1)
+  expect chain.exceptions.rows.is_empty() and chain.cells() == 3000
 }

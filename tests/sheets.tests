@@ -1,6 +1,6 @@
 // The exact titles and texts of a chain's sheets.
 
-import ../samples { every_case, table_of, weather, words_of }
+import ../samples { referrals, table_of, weather }
 import ../tablesplit { Chain, Sheet, Table, read_csv, split }
 
 fn sheet(title: Str, lines: [Text]) -> Sheet { Sheet { title, text: lines.join("\r\n") + "\r\n" } }
@@ -105,6 +105,17 @@ test "the notes don't take the name of a column, even one that no table reads" {
   ]
 }
 
+test "the notes give way to a category called note, for as long as it has that name" {
+  var chain = split(weather(has_snowy_sundays: false), min_saving: 10)
+  chain.name_category("category 1", "note")
+  expect chain.sheets().map(each => each.title) == ["1 note", "2 plan"]
+  expect chain.sheets()[1].text.lines()[0] == "note,day,plan,note 2"
+
+  chain.name_category("note", "weather")
+  expect chain.sheets().map(each => each.title) == ["1 weather", "2 plan"]
+  expect chain.sheets()[1].text.lines()[0] == "weather,day,plan,note"
+}
+
 test "a cell is quoted if it has a quote or the chosen separator" {
   var jobs = Table(["size"], "job")
   jobs.add([`5" pipe`], "cut, then bend")
@@ -121,17 +132,24 @@ test "a cell is quoted if it has a quote or the chosen separator" {
 }
 
 test "a table with no inputs has one column" {
-  var verdicts = Table(["a", "b", "c"], "verdict")
-  for values in every_case(List.filled(3, words_of("1 2 3"))) {
-    verdicts.add(values, if values == ["3", "3", "3"] { "refer" } else { "accept" })
-  }
-
-  expect split(verdicts, max_exceptions: 1).sheets() == [
+  expect split(referrals(), max_exceptions: 1).sheets() == [
     sheet("1 exceptions", ["a,b,c,verdict", "3,3,3,refer"]),
     sheet("2 inputs left out", [
       "input,value", "a,1", "a,2", "a,3", "b,1", "b,2", "b,3", "c,1", "c,2", "c,3",
     ]),
     sheet("3 verdict", ["verdict", "accept"]),
+  ]
+}
+
+test "a value that only an exception has is listed, and makes the other answers guesses" {
+  var original = referrals()
+  original.add(["4", "1", "1"], "refer")
+  expect split(original, max_exceptions: 2).sheets() == [
+    sheet("1 exceptions", ["a,b,c,verdict", "3,3,3,refer", "4,1,1,refer"]),
+    sheet("2 inputs left out", [
+      "input,value", "a,1", "a,2", "a,3", "a,4", "b,1", "b,2", "b,3", "c,1", "c,2", "c,3",
+    ]),
+    sheet("3 verdict", ["verdict,note", "accept,{note}"]),
   ]
 }
 

@@ -11,6 +11,7 @@ import ./search/effort { Effort }
 import ./search/exceptions
 import ./search/node { Node }
 import ./search/numbering
+import ./search/options { Options }
 import ./search/search
 
 pub type Table = decision_table.Table
@@ -48,29 +49,23 @@ pub fn split(
   claim result.saves_at_least(min_saving)
   claim result.exceptions.rows.size <= max_exceptions
 
+  options = Options { max_group_size, min_saving, max_exceptions }
   whole = numbering.to_node(original)
   var effort = Effort {}
-  kept = search.find_splits(whole, max_group_size, min_saving, edit effort)
+  kept = search.find_splits(whole, options, edit effort)
 
   // Undoing a split can add cells, so what's left may no longer be worth having.
   root = if whole.total_cells() - kept.total_cells() >= min_saving { kept } else { whole }
   exact = to_chain(root, original, min_saving, max_exceptions: 0)
-  try_exceptions(exact, whole, effort, max_group_size, min_saving, max_exceptions)
+  try_exceptions(exact, whole, effort, options)
 }
 
 // `exact` is the chain with no exceptions, `whole` is its original, and `effort` is what it took.
-fn try_exceptions(
-  take exact: Chain,
-  whole: Node,
-  effort: Effort,
-  max_group_size: Int,
-  min_saving: Int,
-  max_exceptions: Count,
-) -> Chain {
-  proved require exact.exceptions.rows.is_empty() and exact.saves_at_least(min_saving)
+fn try_exceptions(take exact: Chain, whole: Node, effort: Effort, options: Options) -> Chain {
+  proved require exact.exceptions.rows.is_empty() and exact.saves_at_least(options.min_saving)
   claim identical(result.original, (old exact).original)
-  claim result.saves_at_least(min_saving)
-  claim result.exceptions.rows.size <= max_exceptions
+  claim result.saves_at_least(options.min_saving)
+  claim result.exceptions.rows.size <= options.max_exceptions
 
   // The chain stays as it is, unless one with exceptions is smaller in all.
   claim if result.exceptions.rows.is_empty() {
@@ -79,19 +74,12 @@ fn try_exceptions(
     result.cells() < (old exact).cells()
   }
 
-  if max_exceptions == 0 { return exact }
+  if options.max_exceptions == 0 { return exact }
 
-  max_cells = min(exact.cells() - 1, exact.original.cells() - min_saving)
-  root = exceptions.find_with_exceptions(
-    whole,
-    max_group_size,
-    min_saving,
-    max_exceptions,
-    max_cells,
-    exact.cells(),
-    effort,
-  ) else return exact
-  linked = to_chain(root, exact.original, min_saving, max_exceptions)
+  max_cells = min(exact.cells() - 1, exact.original.cells() - options.min_saving)
+  root = exceptions.find_with_exceptions(whole, options, max_cells, exact.cells(), effort)
+    else return exact
+  linked = to_chain(root, exact.original, options.min_saving, options.max_exceptions)
   if linked.exceptions.rows.is_empty() or linked.cells() > max_cells {
     panic("exceptions are only proposed if they save cells")
   }

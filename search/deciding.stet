@@ -8,14 +8,16 @@ import ./node { Node, table_cells }
 import ./partition { Partition }
 
 // Returns a few sets of fields that each decide the outcomes, as positions in order. None has every
-// field. If up to `max_size` fields are enough, one has the smallest table of any such set.
-pub fn deciding_sets(original: Node, max_size: Int) -> List<List<Int>> {
+// field. If up to `max_group_size` fields are enough, one has the smallest table of any such set.
+pub fn deciding_sets(original: Node, max_group_size: Int) -> List<List<Int>> {
   cases = Cases { columns: original.fields.map(field => field.values), outcomes: original.outcomes }
   required = cases.required()
   if required.size == cases.columns.size { return [] }
 
   var sets = Set<List<Int>>()
-  if required.size <= max_size and cases.smallest_group(max_size) is some(few) { sets.add(few) }
+  if required.size <= max_group_size and cases.smallest_group(max_group_size) is some(few) {
+    sets.add(few)
+  }
 
   // These two are heuristics, for a rule that has more inputs than a group may.
   sets.add(cases.pruned(cases.most_telling(required)))
@@ -36,11 +38,11 @@ fn Cases.required(self) -> List<Int> {
 }
 
 // Tries every group, since inputs that decide together may each say nothing alone.
-fn Cases.smallest_group(self, max_size: Int) -> List<Int>? {
+fn Cases.smallest_group(self, max_group_size: Int) -> List<Int>? {
   if @are_decided_by(@joint([])) { return [] }
 
   var best: List<Int>? = none, fewest_cells = Int.max_value()
-  visit_groups(@columns, @outcomes.ids.size, max_size, (members, rows, _) => {
+  visit_groups(@columns, @outcomes.ids.size, max_group_size, (members, rows, _) => {
     cells = table_cells(rows.count, members.size)
     if cells < fewest_cells and @are_decided_by(rows) {
       best = members

@@ -5,6 +5,7 @@ import ../decision_table { Table }
 import ../samples { Draws, numbered_inputs }
 import ../tablesplit { split }
 import ./numbering { to_node }
+import ./options { Options }
 import ./search { find_splits }
 import ./suspects { suspect_sets }
 
@@ -33,7 +34,8 @@ fn long_list() -> Table {
 
 test "the search for splits takes as many steps as it did" {
   var effort = Effort {}
-  _ = find_splits(to_node(points_table()), 3, 1, edit effort)
+  options = Options { max_group_size: 3, min_saving: 1, max_exceptions: 0 }
+  _ = find_splits(to_node(points_table()), options, edit effort)
   expect effort.steps == 8_027_728
 }
 

@@ -2,6 +2,7 @@
 
 import ./effort { Effort }
 import ./node { Node, table_cells }
+import ./options { Options }
 import ./search { find_splits }
 import ./suspects { suspect_sets }
 
@@ -20,9 +21,7 @@ data Attempt { root: Node, exceptions: List<Int>, cells: Int }
 // size of the chain that misses none, and `exact_effort` is what it took to find.
 pub fn find_with_exceptions(
   original: Node,
-  max_size: Int,
-  min_saving: Int,
-  max_exceptions: Int,
+  options: Options,
   max_cells: Int,
   exact_cells: Int,
   exact_effort: Effort,
@@ -38,12 +37,12 @@ pub fn find_with_exceptions(
   // Some odd cases only stand out once others are gone, so this goes on for as long as it gains.
   loop {
     rest = rows_other_than(aside, original)
-    budget = min(max_exceptions, min(max_cells, lowest_cost - 1) / row_cells) - aside.size
+    budget = min(options.max_exceptions, min(max_cells, lowest_cost - 1) / row_cells) - aside.size
     if budget <= 0 or effort.is_spent() { break }
 
     // Some of the effort is kept for trying the suspects.
     var hunt = Effort { limit: (effort.limit - effort.steps) * 2 / 3 }
-    sets = suspect_sets(original.select(rest), max_size, budget, edit hunt)
+    sets = suspect_sets(original.select(rest), options.max_group_size, budget, edit hunt)
     effort.steps += hunt.steps
 
     // The likeliest go first, in case the effort runs out. A tie still goes to the smaller set.
@@ -51,7 +50,7 @@ pub fn find_with_exceptions(
     for rank in List.filled_by(sets.size, rank => rank).sorted_by(rank => sets[rank].cells) {
       suspects = aside + sets[rank].rows.map(at => rest[at])
       if suspects.size * row_cells > min(max_cells, lowest_cost) { continue }
-      attempt = split_without(suspects, original, max_size, min_saving, edit effort) else break
+      attempt = split_without(suspects, original, options, edit effort) else break
       if attempt.cells > max_cells or attempt.exceptions.is_empty() { continue }
 
       cost = attempt.cells + attempt.exceptions.size * min_gain
@@ -75,17 +74,11 @@ pub fn find_with_exceptions(
 fn split_without(
   take suspects: List<Int>,
   original: Node,
-  max_size: Int,
-  min_saving: Int,
+  options: Options,
   edit effort: Effort,
 ) -> Attempt? {
   loop {
-    root = find_splits(
-      original.select(rows_other_than(suspects, original)),
-      max_size,
-      min_saving,
-      edit effort,
-    )
+    root = find_splits(original.select(rows_other_than(suspects, original)), options, edit effort)
     if effort.is_spent() { return none }
 
     var missed = List<Int>()

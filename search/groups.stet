@@ -8,13 +8,13 @@ import ./partition { Partition }
 // `members` are positions among the table's fields, in order.
 pub data Group { members: List<Int>, category_count: Int, saving: Int }
 
-// Returns the groups of up to `max_size` fields that save cells, with the largest saving first.
-// Ties go to the group with fewer categories, and then to the leftmost. Once the effort is spent,
-// it finds no more.
-pub fn ranked_groups(node: Node, max_size: Int, edit effort: Effort) -> List<Group> {
+// Returns the groups of up to `max_group_size` fields that save cells, with the largest saving
+// first. Ties go to the group with fewer categories, and then to the leftmost. Once the effort is
+// spent, it finds no more.
+pub fn ranked_groups(node: Node, max_group_size: Int, edit effort: Effort) -> List<Group> {
   var groups = List<Group>()
   columns = node.fields.map(field => field.values)
-  visit_groups(columns, node.row_count(), max_size, (members, combinations, contexts) => {
+  visit_groups(columns, node.row_count(), max_group_size, (members, combinations, contexts) => {
     if effort.is_spent() { return }
     effort.add_passes(3, node.row_count())
     merged = merge(combinations, contexts, node.outcomes, edit effort)
@@ -39,12 +39,12 @@ pub fn merge_group(node: Node, members: [Int], edit effort: Effort) -> Merge {
   )
 }
 
-// Calls `visit` for each group of up to `max_size` columns, from the left. It's given the group's
-// positions, the joint value of its columns, and that of all the others.
+// Calls `visit` for each group of up to `max_group_size` columns, from the left. It's given the
+// group's positions, the joint value of its columns, and that of all the others.
 pub fn visit_groups(
   columns: [Partition],
   row_count: Int,
-  max_size: Int,
+  max_group_size: Int,
   visit: fn([Int], Partition, Partition),
 ) {
   whole = Partition.joint([], row_count)
@@ -52,12 +52,12 @@ pub fn visit_groups(
   for column in reverse columns { tails.push(tails[tails.size - 1].refined_by(column)) }
   tails.reverse()
 
-  Survey { columns, max_size, tails }.extend([], whole, whole, visit)
+  Survey { columns, max_group_size, tails }.extend([], whole, whole, visit)
 }
 
 // `tails[at]` is the joint value of the columns from `at` on. With those, a group's contexts take
 // one pass over the rows, however wide the table is.
-type Survey { columns: [Partition], max_size: Int, tails: List<Partition> }
+type Survey { columns: [Partition], max_group_size: Int, tails: List<Partition> }
 
 // Visits the groups that begin with `members`. `inside` is the joint value of those columns, and
 // `skipped` is that of the other columns to the left of the last one.
@@ -75,7 +75,7 @@ fn Survey.extend(
     visit(larger, combinations, skipped.refined_by(@tails[next + 1]))
 
     // allow(may-not-terminate): each level adds a column that is further to the right.
-    if larger.size < @max_size { @extend(larger, combinations, copy skipped, visit) }
+    if larger.size < @max_group_size { @extend(larger, combinations, copy skipped, visit) }
     skipped = skipped.refined_by(@columns[next])
   }
 }

@@ -14,9 +14,9 @@ fn complete(outcome: fn(Int, Int, Int) -> Int) -> Node {
   })
 }
 
-fn ranked(node: Node, max_size: Int) -> List<Group> {
+fn ranked(node: Node, max_group_size: Int) -> List<Group> {
   var effort = Effort {}
-  ranked_groups(node, max_size, edit effort)
+  ranked_groups(node, max_group_size, edit effort)
 }
 
 test "a group is found even if its columns aren't side by side" {

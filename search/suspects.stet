@@ -19,11 +19,11 @@ pub data Suspects { rows: List<Int>, cells: Int }
 // a proper split can tell which is which, so every level is tried, and every step gives a set.
 pub fn suspect_sets(
   original: Node,
-  max_size: Int,
+  max_group_size: Int,
   budget: Int,
   edit effort: Effort,
 ) -> List<Suspects> {
-  hunt = Hunt { original, max_size, budget }
+  hunt = Hunt { original, max_group_size, budget }
   start = hunt.sketch(original.fields.map(field => field.values), cells_before: 0)
   var sets = Map<List<Int>, Int>()
   hunt.explore(
@@ -37,7 +37,7 @@ pub fn suspect_sets(
   sets.map((rows, cells) => Suspects { rows, cells }).sorted_by(set => set.rows.size)
 }
 
-type Hunt { original: read Node, max_size: Int, budget: Int }
+type Hunt { original: read Node, max_group_size: Int, budget: Int }
 
 // The last table of a split that's under way. Its columns keep a row for each case, so that each
 // has a vote, and `cells` counts the cases that agree in every column as one row.
@@ -91,7 +91,7 @@ fn Hunt.total_cells(self, sketch: Sketch) -> Int {
 // deciding.stet explains.
 fn Hunt.best_few_inputs(self, start: Sketch, edit effort: Effort) -> Sketch? {
   var best: Sketch? = none, fewest = @total_cells(start)
-  visit_groups(start.columns, @original.row_count(), @max_size, (members, _, _) => {
+  visit_groups(start.columns, @original.row_count(), @max_group_size, (members, _, _) => {
     effort.add_passes(5 + members.size, @original.row_count())
     few = @sketch(members.map(at => start.columns[at]), cells_before: 0)
     if few.outvoted.size <= @budget and @total_cells(few) < fewest {
@@ -125,7 +125,7 @@ fn Hunt.ranked_steps(
   visit_groups(
     sketch.columns,
     @original.row_count(),
-    @max_size,
+    @max_group_size,
     (members, combinations, contexts) => {
       if effort.is_spent() { return }
       effort.add_passes(3, @original.row_count())

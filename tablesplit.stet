@@ -8,7 +8,7 @@ import ./chain
 import ./decision_table
 import ./from_csv
 import ./search/effort { Effort }
-import ./search/exceptions
+import ./search/exceptions { Baseline }
 import ./search/node { Node }
 import ./search/numbering
 import ./search/options { Options }
@@ -57,11 +57,17 @@ pub fn split(
   // Undoing a split can add cells, so what's left may no longer be worth having.
   root = if whole.total_cells() - kept.total_cells() >= min_saving { kept } else { whole }
   exact = to_chain(root, original, min_saving, max_exceptions: 0)
-  try_exceptions(exact, whole, effort, options)
+  try_exceptions(exact, whole, options, Baseline { root, effort })
 }
 
-// `exact` is the chain with no exceptions, `whole` is its original, and `effort` is what it took.
-fn try_exceptions(take exact: Chain, whole: Node, effort: Effort, options: Options) -> Chain {
+// `exact` is the chain with no exceptions. `whole` is its original in the search's form, and
+// `baseline` has its tables in that form.
+fn try_exceptions(
+  take exact: Chain,
+  whole: Node,
+  options: Options,
+  take baseline: Baseline,
+) -> Chain {
   proved require exact.exceptions.rows.is_empty() and exact.saves_at_least(options.min_saving)
   claim identical(result.original, (old exact).original)
   claim result.saves_at_least(options.min_saving)
@@ -76,11 +82,9 @@ fn try_exceptions(take exact: Chain, whole: Node, effort: Effort, options: Optio
 
   if options.max_exceptions == 0 { return exact }
 
-  max_cells = min(exact.cells() - 1, exact.original.cells() - options.min_saving)
-  root = exceptions.find_with_exceptions(whole, options, max_cells, exact.cells(), effort)
-    else return exact
+  root = exceptions.find_with_exceptions(whole, options, baseline) else return exact
   linked = to_chain(root, exact.original, options.min_saving, options.max_exceptions)
-  if linked.exceptions.rows.is_empty() or linked.cells() > max_cells {
+  if linked.exceptions.rows.is_empty() or linked.cells() >= exact.cells() {
     panic("exceptions are only proposed if they save cells")
   }
 

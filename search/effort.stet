@@ -12,3 +12,21 @@ pub fn Effort.add_passes(edit self, count: Int, row_count: Int) {
 }
 
 pub fn Effort.is_spent(self) -> Bool { @steps > @limit }
+
+// The search for exceptions may do this many times the work of the one for none, which keeps
+// `split` within README.md's 25 times as long.
+const max_effort_ratio = 18
+
+// It may always take this many steps, or about half a second, so a small table loses nothing.
+const min_steps = 300_000_000
+
+// What the search for exceptions may spend, if the search for none took this effort.
+pub fn Effort.allowance_for_exceptions(self) -> Effort {
+  Effort { limit: max(@steps * max_effort_ratio, min_steps) }
+}
+
+// Looking for suspects may take two thirds of what's left, so that some remains for trying them.
+pub fn Effort.share_for_suspects(self) -> Effort { Effort { limit: (@limit - @steps) * 2 / 3 } }
+
+// Counts the work that was done with a share of this effort.
+pub fn Effort.add(edit self, share: Effort) { @steps += share.steps }

@@ -1,103 +1,110 @@
-// Chooses which cases to set aside as exceptions.
+// Chooses which cases to set aside as exceptions. Each round looks for suspects among the cases
+// that are left, and splits the table without each set of them in turn.
 
 import ./effort { Effort }
-import ./node { Node, table_cells }
+import ./gains { Attempt, Judge }
+import ./node { Node }
 import ./options { Options }
 import ./search { find_splits }
-import ./suspects { suspect_sets }
+import ./suspects { Suspects, suspect_sets }
 
-// This search may do this many times the work of the one for no exceptions, which keeps `split`
-// within README.md's 25 times as long.
-const max_effort_ratio = 18
-
-// It may always take this many steps, or about half a second, so a small table loses nothing.
-const min_steps = 300_000_000
-
-// `root` is the split of all the rows but `exceptions`, and `cells` counts both.
-data Attempt { root: Node, exceptions: List<Int>, cells: Int }
+// The split that has no exceptions, and the effort that it took to find.
+pub data Baseline { root: Node, effort: Effort }
 
 // Returns the smallest tables that it finds which miss from 1 to `max_exceptions` of the original's
-// cases. With a row for each of those, they have at most `max_cells` cells. `exact_cells` is the
-// size of the chain that misses none, and `exact_effort` is what it took to find.
-pub fn find_with_exceptions(
-  original: Node,
-  options: Options,
-  max_cells: Int,
-  exact_cells: Int,
-  exact_effort: Effort,
-) -> Node? {
-  row_cells = table_cells(1, original.fields.size)
-
-  // Among many categories, two are somewhat alike by chance. Setting aside the correct cases in
-  // which they differ would save a cell or two, so in a large chain an exception has to save more.
-  min_gain = min(row_cells, exact_cells / 1000)
-  var best: Attempt? = none, lowest_cost = exact_cells, aside = List<Int>()
-  var effort = Effort { limit: max(exact_effort.steps * max_effort_ratio, min_steps) }
+// cases. With a row for each of those, they have fewer cells than the baseline, and at least
+// `min_saving` fewer than the original.
+pub fn find_with_exceptions(original: Node, options: Options, take baseline: Baseline) -> Node? {
+  judge = Judge(original, baseline.root, options.min_saving)
+  search = ExceptionSearch { original, options, judge }
+  var effort = baseline.effort.allowance_for_exceptions()
+  var best = Attempt { root: baseline.root, exceptions: [] }
 
   // Some odd cases only stand out once others are gone, so this goes on for as long as it gains.
-  loop {
-    rest = rows_other_than(aside, original)
-    budget = min(options.max_exceptions, min(max_cells, lowest_cost - 1) / row_cells) - aside.size
-    if budget <= 0 or effort.is_spent() { break }
+  while search.improve_on(best, edit effort) is some(better) { best = better }
+  if best.exceptions.is_empty() { none } else { best.root }
+}
 
-    // Some of the effort is kept for trying the suspects.
-    var hunt = Effort { limit: (effort.limit - effort.steps) * 2 / 3 }
-    sets = suspect_sets(original.select(rest), options.max_group_size, budget, edit hunt)
-    effort.steps += hunt.steps
+type ExceptionSearch { original: read Node, options: Options, judge: Judge }
 
-    // The likeliest go first, in case the effort runs out. A tie still goes to the smaller set.
-    var best_rank = -1
-    for rank in List.filled_by(sets.size, rank => rank).sorted_by(rank => sets[rank].cells) {
-      suspects = aside + sets[rank].rows.map(at => rest[at])
-      if suspects.size * row_cells > min(max_cells, lowest_cost) { continue }
-      attempt = split_without(suspects, original, options, edit effort) else break
-      if attempt.cells > max_cells or attempt.exceptions.is_empty() { continue }
+// One round. It tries more exceptions beside those of `previous`, and is none without a gain.
+fn ExceptionSearch.improve_on(self, previous: Attempt, edit effort: Effort) -> Attempt? {
+  score = @judge.score(previous)
+  most = min(@options.max_exceptions, @judge.most_exceptions_for(score - 1))
+  if previous.exceptions.size >= most or effort.is_spent() { return none }
 
-      cost = attempt.cells + attempt.exceptions.size * min_gain
-      if (cost, rank) < (lowest_cost, best_rank) {
-        lowest_cost = cost
-        best_rank = rank
-        best = attempt
-      }
-    }
+  @best_attempt(@suspects_beside(previous.exceptions, most, edit effort), score, edit effort)
+}
 
-    found = (try best).exceptions
-    if found == aside { break }
-    aside = found
+// Returns sets of up to `most` rows, with the likeliest first. Each begins with `exceptions`.
+fn ExceptionSearch.suspects_beside(
+  self,
+  exceptions: [Int],
+  most: Int,
+  edit effort: Effort,
+) -> List<Suspects> {
+  rest = rows_other_than(exceptions, @original)
+  var share = effort.share_for_suspects()
+  sets = suspect_sets(
+    @original.select(rest),
+    @options.max_group_size,
+    most - exceptions.size,
+    edit share,
+  )
+  effort.add(share)
+  sets.map(set => Suspects { ..set, rows: exceptions + set.rows.map(at => rest[at]) })
+}
+
+// The best attempt of a round so far, and the `size_rank` of the suspects that it came from.
+data Leader { attempt: Attempt, score: Int, size_rank: Int }
+
+// A tie goes to the smaller set of suspects, whichever was tried first.
+fn Leader.beats(self, other: Leader) -> Bool {
+  (@score, @size_rank) < (other.score, other.size_rank)
+}
+
+// Tries the sets in order, until the effort runs out. It's none if none beats `score_before`.
+fn ExceptionSearch.best_attempt(
+  self,
+  sets: [Suspects],
+  score_before: Int,
+  edit effort: Effort,
+) -> Attempt? {
+  var leader: Leader? = none
+  for set in sets {
+    if set.rows.size > @judge.most_exceptions_for(leader?.score else score_before) { continue }
+    attempt = @split_without(set.rows, edit effort) else break
+    if not @judge.is_gain(attempt, score_before) { continue }
+
+    rival = Leader { score: @judge.score(attempt), attempt, size_rank: set.size_rank }
+    if leader is some(ahead) and not rival.beats(ahead) { continue }
+    leader = rival
   }
 
-  (try best).root
+  leader?.attempt
 }
 
 // Splits the other rows. A suspect that the tables get right anyway is no exception, so it's put
 // back, and has its say in the next split. It's none if the effort runs out.
-fn split_without(
-  take suspects: List<Int>,
-  original: Node,
-  options: Options,
-  edit effort: Effort,
-) -> Attempt? {
+fn ExceptionSearch.split_without(self, take suspects: List<Int>, edit effort: Effort) -> Attempt? {
   loop {
-    root = find_splits(original.select(rows_other_than(suspects, original)), options, edit effort)
+    root =
+      find_splits(@original.select(rows_other_than(suspects, @original)), @options, edit effort)
     if effort.is_spent() { return none }
 
     var missed = List<Int>()
-    for at, outcome in outcomes_for(root, original.select(suspects)) {
-      if outcome != original.outcomes.ids[suspects[at]] { missed.push(suspects[at]) }
+    for at, outcome in outcomes_for(root, @original.select(suspects)) {
+      if outcome != @original.outcomes.ids[suspects[at]] { missed.push(suspects[at]) }
     }
 
-    if missed.size == suspects.size {
-      cells = root.total_cells() + table_cells(missed.size, original.fields.size)
-      return Attempt { root, exceptions: missed, cells }
-    }
-
+    if missed.size == suspects.size { return Attempt { root, exceptions: missed } }
     suspects = missed
   }
 }
 
 fn rows_other_than(rows: [Int], original: Node) -> List<Int> {
-  left_out = Set.of(rows)
-  List.filled_by(original.row_count(), row => row).filter(row => not left_out.has(row))
+  skipped = Set.of(rows)
+  List.filled_by(original.row_count(), row => row).filter(row => not skipped.has(row))
 }
 
 // What a node gives for each row of `cases`, whose fields are the original's inputs.

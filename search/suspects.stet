@@ -10,10 +10,14 @@ import ./tally { tally_outcomes }
 // How many first steps to go on from, at each level of leniency.
 const starts_per_level = 3
 
-// `cells` is a rough size of the chain that would have these rows as its exceptions.
-pub data Suspects { rows: List<Int>, cells: Int }
+pub data Suspects {
+  rows: List<Int>,
+  rough_cells: Int,  // About how large a chain would be with these rows as its exceptions.
+  size_rank: Int,    // The set's place by size, from 0. Sets of one size keep the order of finding.
+}
 
-// Returns sets of up to `budget` rows that may be worth setting aside, with the smallest first.
+// Returns sets of up to `budget` rows that may be worth setting aside. The likeliest come first,
+// since the effort may run out before they've all been tried.
 //
 // Too strict a merge misses odd cases, and too lenient a one takes a real difference for some. Only
 // a proper split can tell which is which, so every level is tried, and every step gives a set.
@@ -34,7 +38,16 @@ pub fn suspect_sets(
     edit effort,
   )
   if hunt.best_few_inputs(start, edit effort) is some(few) { hunt.record(few, edit sets) }
-  sets.map((rows, cells) => Suspects { rows, cells }).sorted_by(set => set.rows.size)
+  likeliest_first(sets)
+}
+
+fn likeliest_first(sets: Map<List<Int>, Int>) -> List<Suspects> {
+  var ranked = List<Suspects>()
+  for size_rank, set in sets.entry_list().sorted_by(set => set.key.size) {
+    ranked.push(Suspects { rows: set.key, rough_cells: set.value, size_rank })
+  }
+
+  ranked.sorted_by(set => set.rough_cells)
 }
 
 type Hunt { original: read Node, max_group_size: Int, budget: Int }

@@ -51,7 +51,7 @@ pub fn split(
 
   options = Options { max_group_size, min_saving, max_exceptions }
   whole = numbering.to_node(original)
-  var effort = Effort {}
+  var effort = Effort.unlimited()
   kept = search.find_splits(whole, options, edit effort)
 
   // Undoing a split can add cells, so what's left may no longer be worth having.

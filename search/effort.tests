@@ -33,14 +33,14 @@ fn long_list() -> Table {
 }
 
 test "the search for splits takes as many steps as it did" {
-  var effort = Effort {}
+  var effort = Effort.unlimited()
   options = Options { max_group_size: 3, min_saving: 1, max_exceptions: 0 }
   _ = find_splits(to_node(points_table()), options, edit effort)
   expect effort.steps == 8_027_728
 }
 
 test "the search for suspects takes as many steps as it did" {
-  var effort = Effort {}
+  var effort = Effort.unlimited()
   _ = suspect_sets(to_node(long_list()), 3, 20, edit effort)
   expect effort.steps == 27_319_456
 }

@@ -16,7 +16,7 @@ pub fn ranked_groups(node: Node, max_group_size: Int, edit effort: Effort) -> Li
   columns = node.fields.map(field => field.values)
   visit_groups(columns, node.row_count(), max_group_size, (members, combinations, contexts) => {
     if effort.is_spent() { return }
-    effort.add_passes(3, node.row_count())
+    effort.charge(:visit_group(node.row_count()))
     merged = merge(combinations, contexts, node.outcomes, edit effort)
     saved = saving(node, members.size, combinations.count, merged)
     if saved > 0 {
@@ -29,7 +29,7 @@ pub fn ranked_groups(node: Node, max_group_size: Int, edit effort: Effort) -> Li
 
 // Works a group's merge out again, since keeping one for every group would take too much memory.
 pub fn merge_group(node: Node, members: [Int], edit effort: Effort) -> Merge {
-  effort.add_passes(node.fields.size, node.row_count())
+  effort.charge(:redo_group(node.row_count(), node.fields.size))
   others = List.filled_by(node.fields.size, at => at).filter(at => not members.has(at))
   merge(
     joint_values(members.map(at => node.fields[at]), node.row_count()),

@@ -15,7 +15,7 @@ fn complete(outcome: fn(Int, Int, Int) -> Int) -> Node {
 }
 
 fn ranked(node: Node, max_group_size: Int) -> List<Group> {
-  var effort = Effort {}
+  var effort = Effort.unlimited()
   ranked_groups(node, max_group_size, edit effort)
 }
 
@@ -24,7 +24,7 @@ test "a group is found even if its columns aren't side by side" {
   expect ranked(node, 3) == [Group { members: [0, 2], category_count: 4, saving: 256 - 48 - 48 }]
   expect ranked(node, 1) == []
 
-  var effort = Effort {}
+  var effort = Effort.unlimited()
   merged = merge_group(node, [0, 2], edit effort)
   expect merged.rows_left == 16
   expect merged.categories.ids == List.filled_by(64, row => (row / 16 + row) % 4)

@@ -80,7 +80,7 @@ fn merge_strictly(
   outcomes: Partition,
   edit effort: Effort,
 ) -> List<Profile> {
-  effort.add_passes(9, outcomes.ids.size)
+  effort.charge(:tally_profiles(outcomes.ids.size))
   pairs = combinations.refined_by(contexts)
   rows = pairs.first_rows()
   commonest = tally_outcomes(pairs, outcomes).map(tally => tally.outcome)
@@ -128,7 +128,7 @@ fn merge_once(
     Set()
   }
 
-  effort.add_passes(2, entry_count)
+  effort.charge(:merge_tallied_profiles(entry_count))
 
   var categories = List<Profile>(), seats = List.filled(context_count, List<Seat>())
   var clashes = List.filled(profiles.size, Clash {})
@@ -169,7 +169,7 @@ fn lookalikes(
   searches: Int,
   edit effort: Effort,
 ) -> Set<Int> {
-  effort.add_passes(2, entry_count)
+  effort.charge(:index_outcomes(entry_count))
   var holders = Map<(Int, Int), List<Int>>()
   for position, profile in profiles {
     for entry in profile.entries {
@@ -196,7 +196,7 @@ fn lookalikes(
 
     for other in met { agreements[other] = 0 }
     comparisons += met.size
-    effort.steps += met.size
+    effort.charge(:compare_outcomes(met.size))
   }
 
   found
@@ -215,7 +215,7 @@ fn closest_category(
 ) -> (Int, Int)? {
   var met = List<Int>()
   for entry in profile.entries {
-    effort.steps += 2 * seats[entry.context].size  // A tally takes longer than an outcome.
+    effort.charge(:compare_tallies(seats[entry.context].size))
     for seat in seats[entry.context] {
       other = categories[seat.category].entries[seat.at].tally
       edit clash = clashes[seat.category]

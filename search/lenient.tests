@@ -14,7 +14,7 @@ fn merge_chart(chart: [Text], one_in: Int, budget: Int = 100) -> (List<Int>, Int
   }
 
   level = levels.find(one_in) else panic("there is no such level")
-  var effort = Effort {}
+  var effort = Effort.unlimited()
   merged = merge_leniently(lines, contexts, outcomes, level + 1, budget, edit effort)[level]
   (Partition.joint([merged.categories], lines.count).ids, merged.outvoted)
 }

@@ -68,7 +68,7 @@ fn merge_once(
   edit effort: Effort,
   needs_agreement: Bool,
 ) -> List<Profile> {
-  effort.add_passes(1, profiles.sum(profile => profile.entries.size))
+  effort.charge(:merge_profiles(profiles.sum(profile => profile.entries.size)))
   profiles.sort_by_int(profile => -profile.entries.size)
 
   var categories = List<Profile>(), votes = List.filled(context_count, List<Vote>())
@@ -78,7 +78,7 @@ fn merge_once(
     chosen = if profile.entries.size == context_count {
       by_outcomes.get_or_insert(profile.outcomes_by_context(), categories.size)
     } else {
-      effort.steps += profile.entries.sum(entry => votes[entry.context].size)
+      effort.charge(:compare_outcomes(profile.entries.sum(entry => votes[entry.context].size)))
       best_category(profile, votes, edit scores, needs_agreement) else categories.size
     }
 

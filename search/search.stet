@@ -16,8 +16,7 @@ const choices_per_size = 3
 // If up to `max_group_size` inputs decide every outcome, it's no larger than a table of just those.
 // If the effort is spent, the search was cut short, and its result isn't the usual one.
 pub fn find_splits(original: Node, options: Options, edit effort: Effort) -> Node {
-  // This stands for the work that isn't counted as it's done, such as undoing splits.
-  effort.add_passes(10 * (original.fields.size + 1), original.row_count())
+  effort.charge(:start_search(original.row_count(), original.fields.size))
 
   search = Search { original, options }
   var best = search.split_from(original, edit effort)

@@ -105,7 +105,7 @@ fn Hunt.total_cells(self, sketch: Sketch) -> Int {
 fn Hunt.best_few_inputs(self, start: Sketch, edit effort: Effort) -> Sketch? {
   var best: Sketch? = none, fewest = @total_cells(start)
   visit_groups(start.columns, @original.row_count(), @max_group_size, (members, _, _) => {
-    effort.add_passes(5 + members.size, @original.row_count())
+    effort.charge(:sketch_group(@original.row_count(), members.size))
     few = @sketch(members.map(at => start.columns[at]), cells_before: 0)
     if few.outvoted.size <= @budget and @total_cells(few) < fewest {
       fewest = @total_cells(few)
@@ -141,7 +141,7 @@ fn Hunt.ranked_steps(
     @max_group_size,
     (members, combinations, contexts) => {
       if effort.is_spent() { return }
-      effort.add_passes(3, @original.row_count())
+      effort.charge(:visit_group(@original.row_count()))
       var best: Step? = none
       for level, merged in @merges(sketch, combinations, contexts, level_count, edit effort) {
         if @cells_after(sketch, members.size, merged) is some(cells)
@@ -187,7 +187,7 @@ fn Hunt.cells_after(self, sketch: Sketch, size: Int, merged: LenientMerge) -> In
 
 // Works the step's merge out again, since keeping one for every group would take too much memory.
 fn Hunt.after(self, sketch: Sketch, step: Step, edit effort: Effort) -> Sketch {
-  effort.add_passes(2 * sketch.columns.size, @original.row_count())
+  effort.charge(:redo_sketch(@original.row_count(), sketch.columns.size))
   var columns = List<Partition>()
   for at, column in sketch.columns {
     if not step.members.has(at) { columns.push(column) }

@@ -4,6 +4,8 @@
 // merge.stet explains the other terms. Here each row is a case of the original, so several rows may
 // have the same combination and context.
 
+part shortcut
+
 import ./effort { Effort }
 import ./merge { merge }
 import ./partition { Partition }
@@ -12,15 +14,6 @@ import ./tally { Tally, tally_outcomes }
 // At each level of leniency, two categories may merge if at most one in this many of the cases that
 // they can compare is outvoted. The last level takes any merge.
 pub const levels: List<Int> = [32, 16, 8, 4, 2, 1]
-
-// A table with many thousands of categories would take time in the square of its rows. So where a
-// pass would compare more tallies than this, only the likeliest profiles look for a category to
-// join. Each of those still sees every category, or it might take a poor match for the best, and
-// have its correct cases outvoted.
-const max_comparisons = 2_500_000
-
-// However large the table is, a pass has time for this many profiles to see every category.
-const min_searches = 100
 
 pub data LenientMerge {
   categories: Partition,  // The category of each combination.
@@ -121,104 +114,67 @@ fn merge_once(
 ) -> List<Profile> {
   profiles.sort_by_int(profile => -profile.entries.sum(entry => entry.tally.cases))
   entry_count = max(profiles.sum(profile => profile.entries.size), 1)
-  few = max(max_comparisons.ceil_div(entry_count), min_searches)
-  likeliest = if profiles.size > few {
-    lookalikes(profiles, entry_count, few, edit effort)
-  } else {
-    Set()
-  }
-
+  shortcut = Shortcut(profiles, entry_count, edit effort)
   effort.charge(:merge_tallied_profiles(entry_count))
 
-  var categories = List<Profile>(), seats = List.filled(context_count, List<Seat>())
-  var clashes = List.filled(profiles.size, Clash {})
+  var categories = Categories { seats: List.filled(context_count, List<Seat>()) }
   for position, profile in take profiles {
-    if (categories.size <= few or likeliest.has(position))
-        and closest_category(profile, categories, seats, edit clashes, one_in, budget, edit effort)
+    if shortcut.lets_search(position, categories.profiles.size)
+        and categories.closest_to(profile, one_in, budget, edit effort)
           is some((chosen, outvoted)) {
       budget -= outvoted
-      edit category = categories[chosen]
-      category.combinations.extend(profile.combinations)
-      for entry in profile.entries {
-        if seats[entry.context].first_where(seat => seat.category == chosen) is some(seat) {
-          category.entries[seat.at].tally.add(entry.tally)
-        } else {
-          seats[entry.context].push(Seat { category: chosen, at: category.entries.size })
-          category.entries.push(entry)
-        }
-      }
+      categories.add_to(chosen, profile)
     } else {
-      for at, entry in profile.entries {
-        seats[entry.context].push(Seat { category: categories.size, at })
-      }
-
-      categories.push(profile)
+      categories.start_with(profile)
     }
   }
 
-  categories
+  categories.profiles
 }
 
-// The positions of the profiles that agree with an earlier one in at least half of their contexts.
-// This only compares tallies that agree, and stops once it has cost as much as that many `searches`
-// of every category. So it starts from the last, which have the fewest cases and are the likeliest
-// to be odd.
-fn lookalikes(
-  profiles: [Profile],
-  entry_count: Int,
-  searches: Int,
-  edit effort: Effort,
-) -> Set<Int> {
-  effort.charge(:index_outcomes(entry_count))
-  var holders = Map<(Int, Int), List<Int>>()
-  for position, profile in profiles {
-    for entry in profile.entries {
-      holders.get_or_insert((entry.context, entry.tally.outcome), []).push(position)
-    }
-  }
-
-  var found = Set<Int>(), agreements = List.filled(profiles.size, 0), comparisons = 0
-  for position, profile in reverse profiles {
-    if comparisons > searches * entry_count { break }
-
-    var met = List<Int>()
-    for entry in profile.entries {
-      edit earlier = holders[(entry.context, entry.tally.outcome)]
-      _ = earlier.pop()
-      met.extend(earlier)
-    }
-
-    for other in met { agreements[other] += 1 }
-    if met.any(other => 2 * agreements[other] >= profile.entries.size) {
-      found.add(position)
-      comparisons += entry_count  // It will be compared with every category.
-    }
-
-    for other in met { agreements[other] = 0 }
-    comparisons += met.size
-    effort.charge(:compare_outcomes(met.size))
-  }
-
-  found
+// The categories that `merge_once` has made so far.
+type Categories {
+  profiles: List<Profile> = [],
+  seats: List<List<Seat>>,    // For each context, the categories that have an entry for it.
+  clashes: List<Clash> = [],  // One for each category, and empty except during `closest_to`.
 }
 
-// Returns the category, and how many cases joining it would outvote. `clashes` has an empty clash
-// for each category, before the call and after it.
-fn closest_category(
+fn Categories.start_with(edit self, take profile: Profile) {
+  for at, entry in profile.entries {
+    @seats[entry.context].push(Seat { category: @profiles.size, at })
+  }
+
+  @profiles.push(profile)
+  @clashes.push(Clash {})
+}
+
+fn Categories.add_to(edit self, chosen: Int, profile: Profile) {
+  edit category = @profiles[chosen]
+  category.combinations.extend(profile.combinations)
+  for entry in profile.entries {
+    if @seats[entry.context].first_where(seat => seat.category == chosen) is some(seat) {
+      category.entries[seat.at].tally.add(entry.tally)
+    } else {
+      @seats[entry.context].push(Seat { category: chosen, at: category.entries.size })
+      category.entries.push(entry)
+    }
+  }
+}
+
+// Returns the category, and how many cases joining it would outvote.
+fn Categories.closest_to(
+  edit self,
   profile: Profile,
-  categories: [Profile],
-  seats: [List<Seat>],
-  edit clashes: List<Clash>,
   one_in: Int,
   budget: Int,
   edit effort: Effort,
 ) -> (Int, Int)? {
   var met = List<Int>()
   for entry in profile.entries {
-    effort.charge(:compare_tallies(seats[entry.context].size))
-    for seat in seats[entry.context] {
-      other = categories[seat.category].entries[seat.at].tally
-      edit clash = clashes[seat.category]
+    effort.charge(:compare_tallies(@seats[entry.context].size))
+    for seat in @seats[entry.context] {
+      other = @profiles[seat.category].entries[seat.at].tally
+      edit clash = @clashes[seat.category]
       if clash.compared == 0 { met.push(seat.category) }
       clash.compared += min(entry.tally.cases, other.cases)
       clash.outvoted += entry.tally.outvoted_with(other)
@@ -227,7 +183,7 @@ fn closest_category(
 
   var closest: Int? = none, mildest = Clash {}
   for category in met {
-    clash = replace(edit clashes[category], Clash {})
+    clash = replace(edit @clashes[category], Clash {})
     is_allowed = clash.outvoted <= budget and clash.outvoted * one_in <= clash.compared
     if is_allowed and (closest is none or clash.is_milder_than(mildest)) {
       closest = category

@@ -93,7 +93,7 @@ fn ExceptionSearch.split_without(self, take suspects: List<Int>, edit effort: Ef
     if effort.is_spent() { return none }
 
     var missed = List<Int>()
-    for at, outcome in outcomes_for(root, @original.select(suspects)) {
+    for at, outcome in root.outcomes_for(@original.select(suspects)) {
       if outcome != @original.outcomes.ids[suspects[at]] { missed.push(suspects[at]) }
     }
 
@@ -105,19 +105,4 @@ fn ExceptionSearch.split_without(self, take suspects: List<Int>, edit effort: Ef
 fn rows_other_than(rows: [Int], original: Node) -> List<Int> {
   skipped = Set.of(rows)
   List.filled_by(original.row_count(), row => row).filter(row => not skipped.has(row))
-}
-
-// What a node gives for each row of `cases`, whose fields are the original's inputs.
-fn outcomes_for(node: Node, cases: Node) -> List<Int?> {
-  columns = node.fields.map(field => match field.source {
-    :input(at) => cases.fields[at].values.ids.map(id => some(id))
-    :category(child) => outcomes_for(child, cases)
-  })
-
-  var outcome_of = Map<List<Int?>, Int>()
-  for row, outcome in node.outcomes.ids {
-    outcome_of[node.fields.map(field => some(field.values.ids[row]))] = outcome
-  }
-
-  List.filled_by(cases.row_count(), case => outcome_of.get(columns.map(column => column[case])))
 }

@@ -28,6 +28,27 @@ fn select_rows(fields: [Field], outcomes: Partition, rows: [Int]) -> Node {
 
 pub fn Node.row_count(self) -> Int { @outcomes.ids.size }
 
+// Runs each row of `cases`, whose fields are the original's inputs, through the tables that feed
+// this one and then through this one. A case has no outcome if some table has no row for it.
+pub fn Node.outcomes_for(self, cases: Node) -> List<Int?> {
+  columns = @fields.map(field => match field.source {
+    :input(at) => cases.fields[at].values.ids.map(id => some(id))
+    :category(child) => child.outcomes_for(cases)
+  })
+
+  var outcome_of = Map<List<Int>, Int>()
+  for row, outcome in @outcomes.ids {
+    outcome_of[@fields.map(field => field.values.ids[row])] = outcome
+  }
+
+  var key = List<Int>()
+  List.filled_by(cases.row_count(), case => {
+    key.clear()
+    for column in columns { key.push(try column[case]) }
+    outcome_of.get(key)
+  })
+}
+
 // The cells of this table and of all those that feed it.
 pub fn Node.total_cells(self) -> Int {
   var cells = table_cells(@row_count(), @fields.size)

@@ -38,34 +38,28 @@ fn rejoin_below(node: Node, original: Node, min_saving: Int) -> Node {
 
 // Folds the first category that doesn't pay into the node, or returns none if they all pay.
 fn rejoin_one(node: Node, original: Node, min_saving: Int) -> Node? {
-  cases = by_case(node, original)
+  if not node.fields.any(field => field.source is :category(_)) { return none }
+
+  fields = fields_by_case(node, original)
+  outcomes = outcomes_by_case(node, original)
   for at, field in node.fields {
     :category(child) = field.source else continue
-    fields = cases.fields[..at] + by_case(child, original).fields + cases.fields[at + 1..]
-    joined = Node(fields, cases.outcomes)
+    joined = Node(fields[..at] + fields_by_case(child, original) + fields[at + 1..], outcomes)
     if joined.total_cells() - node.total_cells() < min_saving { return joined }
   }
 
   none
 }
 
-// A node's columns, with a row for each case of the original.
-data Cases { fields: List<Field>, outcomes: Partition }
-
-fn by_case(node: Node, original: Node) -> Cases {
-  fields = node.fields.map(field => match field.source {
+// A node's fields, with a row for each case of the original.
+fn fields_by_case(node: Node, original: Node) -> List<Field> {
+  node.fields.map(field => match field.source {
     :input(at) => original.fields[at]
-    :category(child) => Field { source: field.source, values: by_case(child, original).outcomes }
+    :category(child) => Field { source: field.source, values: outcomes_by_case(child, original) }
   })
-
-  var outcome_of = Map<List<Int>, Int>()
-  for row, outcome in node.outcomes.ids { outcome_of[ids_in_row(node.fields, row)] = outcome }
-
-  ids = List.filled_by(original.row_count(), row => {
-    outcome_of.get(ids_in_row(fields, row)) else panic("every specified case reaches a row")
-  })
-
-  Cases { fields, outcomes: Partition { ids, count: node.outcomes.count } }
 }
 
-fn ids_in_row(fields: [Field], row: Int) -> List<Int> { fields.map(field => field.values.ids[row]) }
+fn outcomes_by_case(node: Node, original: Node) -> Partition {
+  ids = node.outcomes_for(original).map(id => id else panic("every specified case reaches a row"))
+  Partition { ids, count: node.outcomes.count }
+}

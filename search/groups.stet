@@ -1,7 +1,7 @@
 // Tries each small group of a table's fields, and works out what splitting it off would save.
 
 import ./effort { Effort }
-import ./merge { Merge, merge }
+import ./merge { merge }
 import ./node { Node, joint_values, table_cells }
 import ./partition { Partition }
 
@@ -18,25 +18,24 @@ pub fn ranked_groups(node: Node, max_group_size: Int, edit effort: Effort) -> Li
     if effort.is_spent() { return }
     effort.charge(:visit_group(node.row_count()))
     merged = merge(combinations, contexts, node.outcomes, edit effort)
-    saved = saving(node, members.size, combinations.count, merged)
-    if saved > 0 {
-      groups.push(Group { members, category_count: merged.categories.count, saving: saved })
+    cells = merged.cells_after(node.fields.size, members.size) else return
+    saving = table_cells(node.row_count(), node.fields.size) - cells
+    if saving > 0 {
+      groups.push(Group { members, category_count: merged.categories.count, saving })
     }
   })
 
   groups.sorted_by(group => (-group.saving, group.category_count))
 }
 
-// Works a group's merge out again, since keeping one for every group would take too much memory.
-pub fn merge_group(node: Node, members: [Int], edit effort: Effort) -> Merge {
+// The category of each row. This works the group's merge out again, since keeping one for every
+// group would take too much memory.
+pub fn categories_by_row(node: Node, members: [Int], edit effort: Effort) -> Partition {
   effort.charge(:redo_group(node.row_count(), node.fields.size))
   others = List.filled_by(node.fields.size, at => at).filter(at => not members.has(at))
-  merge(
-    joint_values(members.map(at => node.fields[at]), node.row_count()),
-    joint_values(others.map(at => node.fields[at]), node.row_count()),
-    node.outcomes,
-    edit effort,
-  )
+  combinations = joint_values(members.map(at => node.fields[at]), node.row_count())
+  contexts = joint_values(others.map(at => node.fields[at]), node.row_count())
+  merge(combinations, contexts, node.outcomes, edit effort).categories.select(combinations.ids)
 }
 
 // Calls `visit` for each group of up to `max_group_size` columns, from the left. It's given the
@@ -78,17 +77,4 @@ fn Survey.extend(
     if larger.size < @max_group_size { @extend(larger, combinations, copy skipped, visit) }
     skipped = skipped.refined_by(@columns[next])
   }
-}
-
-fn saving(node: Node, size: Int, combination_count: Int, merged: Merge) -> Int {
-  others = node.fields.size - size
-  before = table_cells(node.row_count(), node.fields.size)
-
-  // A group with just one category doesn't matter at all, so it needs no table and no column.
-  if merged.categories.count == 1 { return before - table_cells(merged.rows_left, others) }
-
-  // Giving each combination a name of its own can make a table narrower, but it explains nothing.
-  if merged.categories.count == combination_count { return 0 }
-
-  before - table_cells(merged.rows_left, others + 1) - table_cells(combination_count, size)
 }

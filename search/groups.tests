@@ -25,9 +25,9 @@ test "a group is found even if its columns aren't side by side" {
   expect ranked(node, 1) == []
 
   var effort = Effort.unlimited()
-  merged = merge_group(node, [0, 2], edit effort)
-  expect merged.rows_left == 16
-  expect merged.categories.ids == List.filled_by(64, row => (row / 16 + row) % 4)
+  categories = categories_by_row(node, [0, 2], edit effort)
+  expect categories.refined_by(node.fields[1].values).count == 16
+  expect categories.ids == List.filled_by(64, row => (row / 16 + row) % 4)
 }
 
 test "the largest saving comes first, and a column that doesn't matter needs no table" {

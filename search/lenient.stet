@@ -7,7 +7,7 @@
 part shortcut
 
 import ./effort { Effort }
-import ./merge { merge }
+import ./merge { Merge, merge }
 import ./partition { Partition }
 import ./tally { Tally, tally_outcomes }
 
@@ -16,8 +16,7 @@ import ./tally { Tally, tally_outcomes }
 pub const levels: List<Int> = [32, 16, 8, 4, 2, 1]
 
 pub data LenientMerge {
-  categories: Partition,  // The category of each combination.
-  rows_left: Int,
+  merged: Merge,
   // How many cases the merge outvotes. With three outcomes or more, it's an estimate.
   outvoted: Int,
 }
@@ -56,11 +55,12 @@ pub fn merge_leniently(
       for id in profile.combinations { ids[id] = category }
     }
 
-    merges.push(LenientMerge {
+    merged = Merge {
       categories: Partition { ids, count: profiles.size },
       rows_left: profiles.sum(profile => profile.entries.size),
-      outvoted: budget - budget_left,
-    })
+    }
+
+    merges.push(LenientMerge { merged, outvoted: budget - budget_left })
   }
 
   merges
@@ -84,7 +84,7 @@ fn merge_strictly(
     edit effort,
   )
 
-  categories = merged.categories.select(pairs.ids)
+  categories = merged.categories.select(combinations.ids)
 
   var profiles = List.filled(categories.count, Profile { combinations: [], entries: [] })
   for row in combinations.first_rows() {

@@ -15,8 +15,8 @@ fn merge_chart(chart: [Text], one_in: Int, budget: Int = 100) -> (List<Int>, Int
 
   level = levels.find(one_in) else panic("there is no such level")
   var effort = Effort.unlimited()
-  merged = merge_leniently(lines, contexts, outcomes, level + 1, budget, edit effort)[level]
-  (Partition.joint([merged.categories], lines.count).ids, merged.outvoted)
+  lenient = merge_leniently(lines, contexts, outcomes, level + 1, budget, edit effort)[level]
+  (Partition.joint([lenient.merged.categories], lines.count).ids, lenient.outvoted)
 }
 
 test "a combination joins one that it disagrees with seldom enough" {

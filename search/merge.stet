@@ -5,11 +5,27 @@
 // those that don't may share a category.
 
 import ./effort { Effort }
+import ./node { table_cells }
 import ./partition { Partition }
 
 pub data Merge {
-  categories: Partition,  // The category of each row.
+  categories: Partition,  // The category of each combination.
   rows_left: Int,  // How many different rows there are, once categories replace the combinations.
+}
+
+// The cells of the tables that would replace one of `column_count` inputs, if this merge's group of
+// `group_size` were split off. It's none if that isn't a split.
+pub fn Merge.cells_after(self, column_count: Int, group_size: Int) -> Int? {
+  others = column_count - group_size
+  combination_count = @categories.ids.size
+
+  // A group with just one category doesn't matter at all, so it needs no table and no column.
+  if @categories.count == 1 { return table_cells(@rows_left, others) }
+
+  // Giving each combination a name of its own can make a table narrower, but it explains nothing.
+  if @categories.count == combination_count { return none }
+
+  table_cells(@rows_left, others + 1) + table_cells(combination_count, group_size)
 }
 
 // The outcomes that are known for a combination or a category, with each context at most once.
@@ -51,10 +67,7 @@ pub fn merge(
   }
 
   Merge {
-    categories: Partition {
-      ids: combinations.ids.map(id => category_of[id]),
-      count: profiles.size,
-    },
+    categories: Partition { ids: category_of, count: profiles.size },
     rows_left: profiles.sum(profile => profile.entries.size),
   }
 }

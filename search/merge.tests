@@ -15,7 +15,7 @@ fn merge_chart(chart: [Text]) -> (List<Int>, Int) {
 
   var effort = Effort.unlimited()
   merged = merge(lines, contexts, outcomes, edit effort)
-  (merged.categories.select(lines.first_rows()).ids, merged.rows_left)
+  (merged.categories.ids, merged.rows_left)
 }
 
 test "combinations with the same outcomes are merged" {

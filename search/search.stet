@@ -2,7 +2,7 @@
 
 import ./deciding { deciding_sets }
 import ./effort { Effort }
-import ./groups { merge_group, ranked_groups }
+import ./groups { categories_by_row, ranked_groups }
 import ./node { Field, Node }
 import ./options { Options }
 import ./partition { Partition }
@@ -100,7 +100,7 @@ fn Search.best_split(self, node: Node, edit effort: Effort) -> Node? {
 
 // Replaces a group of fields with its category, and splits the category's own table too.
 fn Search.split_off(self, node: Node, members: [Int], edit effort: Effort) -> Node? {
-  categories = merge_group(node, members, edit effort).categories
+  categories = categories_by_row(node, members, edit effort)
   var fields = List<Field>()
   for at, field in node.fields {
     if not members.has(at) { fields.push(field) }

@@ -143,8 +143,8 @@ fn Hunt.ranked_steps(
       if effort.is_spent() { return }
       effort.charge(:visit_group(@original.row_count()))
       var best: Step? = none
-      for level, merged in @merges(sketch, combinations, contexts, level_count, edit effort) {
-        if @cells_after(sketch, members.size, merged) is some(cells)
+      for level, lenient in @merges(sketch, combinations, contexts, level_count, edit effort) {
+        if @cells_with_exceptions(sketch, members.size, lenient) is some(cells)
             and cells < (best?.cells else sketch.cells) {
           best = Step { members, level, cells }
         }
@@ -175,14 +175,15 @@ fn Hunt.merges(
   )
 }
 
-// Each case that's outvoted counts as an exception. It's none if nothing was merged.
-fn Hunt.cells_after(self, sketch: Sketch, size: Int, merged: LenientMerge) -> Int? {
-  others = sketch.columns.size - size
-  combination_count = merged.categories.ids.size
-  exceptions = table_cells(merged.outvoted, @original.fields.size)
-  if merged.categories.count == 1 { return exceptions + table_cells(merged.rows_left, others) }
-  if merged.categories.count == combination_count { return none }
-  exceptions + table_cells(merged.rows_left, others + 1) + table_cells(combination_count, size)
+// The cells that would replace the sketch's, with each outvoted case as an exception.
+fn Hunt.cells_with_exceptions(
+  self,
+  sketch: Sketch,
+  group_size: Int,
+  lenient: LenientMerge,
+) -> Int? {
+  cells = try lenient.merged.cells_after(sketch.columns.size, group_size)
+  cells + table_cells(lenient.outvoted, @original.fields.size)
 }
 
 // Works the step's merge out again, since keeping one for every group would take too much memory.
@@ -195,8 +196,8 @@ fn Hunt.after(self, sketch: Sketch, step: Step, edit effort: Effort) -> Sketch {
 
   combinations = Partition.joint(step.members.map(at => sketch.columns[at]), @original.row_count())
   contexts = Partition.joint(columns, @original.row_count())
-  categories =
-    @merges(sketch, combinations, contexts, step.level + 1, edit effort)[step.level].categories
+  merges = @merges(sketch, combinations, contexts, step.level + 1, edit effort)
+  categories = merges[step.level].merged.categories
   var cells_before = sketch.cells_before
   if categories.count > 1 {
     cells_before += table_cells(combinations.count, step.members.size)

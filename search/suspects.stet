@@ -7,7 +7,7 @@ import ./node { Node, table_cells }
 import ./partition { Partition }
 import ./tally { tally_outcomes }
 
-// How many first steps to go on from, at each level of leniency.
+// How many first splits to go on from, at each level of leniency.
 const starts_per_level = 3
 
 pub data Suspects {
@@ -20,7 +20,7 @@ pub data Suspects {
 // since the effort may run out before they've all been tried.
 //
 // Too strict a merge misses odd cases, and too lenient a one takes a real difference for some. Only
-// a proper split can tell which is which, so every level is tried, and every step gives a set.
+// an exact search can tell which is which, so every level is tried, and every split gives a set.
 pub fn suspect_sets(
   original: Node,
   max_group_size: Int,
@@ -52,15 +52,15 @@ fn likeliest_first(sets: Map<List<Int>, Int>) -> List<Suspects> {
 
 type Hunt { original: read Node, max_group_size: Int, budget: Int }
 
-// The last table of a split that's under way. Its columns keep a row for each case, so that each
+// The last table of a chain that's under way. Its columns keep a row for each case, so that each
 // has a vote, and `cells` counts the cases that agree in every column as one row.
 // `cells_before` are those of the tables that feed it.
 data Sketch { columns: List<Partition>, cells: Int, cells_before: Int, outvoted: List<Int> }
 
 // A group to split off, the level to merge it at, and the cells that would replace a sketch's.
-data Step { members: List<Int>, level: Int, cells: Int }
+data Split { members: List<Int>, level: Int, cells: Int }
 
-// Takes the best `width` steps for each of the levels, and then keeps taking the best one. Levels
+// Takes the best `width` splits for each of the levels, and then keeps taking the best one. Levels
 // often choose alike, and share the work for as long as they do.
 fn Hunt.explore(
   self,
@@ -70,21 +70,23 @@ fn Hunt.explore(
   edit sets: Map<List<Int>, Int>,
   edit effort: Effort,
 ) {
-  ranked = @ranked_steps(sketch, at_levels[at_levels.size - 1] + 1, edit effort)
-  var choosers = Map<Step, List<Int>>()
+  ranked = @ranked_splits(sketch, at_levels[at_levels.size - 1] + 1, edit effort)
+  var levels_by_split = Map<Split, List<Int>>()
   for level in at_levels {
-    for step in ranked[level].first_items(width) { choosers.get_or_insert(step, []).push(level) }
+    for split in ranked[level].first_items(width) {
+      levels_by_split.get_or_insert(split, []).push(level)
+    }
   }
 
-  for step, chosen_at in choosers {
+  for split, chosen_at in levels_by_split {
     if effort.is_spent() { return }
-    next = @after(sketch, step, edit effort)
+    next = @after(sketch, split, edit effort)
 
     // The merge only had an estimate to keep within the budget.
     if next.outvoted.size > @budget { continue }
     @record(next, edit sets)
 
-    // allow(may-not-terminate): each step leaves fewer cells in the sketch.
+    // allow(may-not-terminate): each split leaves fewer cells in the sketch.
     @explore(next, chosen_at, 1, edit sets, edit effort)
   }
 }
@@ -100,7 +102,7 @@ fn Hunt.total_cells(self, sketch: Sketch) -> Int {
   sketch.cells_before + sketch.cells + table_cells(sketch.outvoted.size, @original.fields.size)
 }
 
-// Tries each small group as the only inputs, since steps may drop those and keep the noise, as
+// Tries each small group as the only inputs, since splits may drop those and keep the noise, as
 // deciding.stet explains.
 fn Hunt.best_few_inputs(self, start: Sketch, edit effort: Effort) -> Sketch? {
   var best: Sketch? = none, fewest = @total_cells(start)
@@ -127,14 +129,14 @@ fn Hunt.sketch(self, take columns: List<Partition>, cells_before: Int) -> Sketch
   Sketch { cells: table_cells(rows.count, columns.size), cells_before, columns, outvoted }
 }
 
-// For each level, the steps that save cells and are at most that lenient, with the best first.
-fn Hunt.ranked_steps(
+// For each level, the splits that save cells and are at most that lenient, with the best first.
+fn Hunt.ranked_splits(
   self,
   sketch: Sketch,
   level_count: Int,
   edit effort: Effort,
-) -> List<List<Step>> {
-  var ranked = List.filled(level_count, List<Step>())
+) -> List<List<Split>> {
+  var ranked = List.filled(level_count, List<Split>())
   visit_groups(
     sketch.columns,
     @original.row_count(),
@@ -142,19 +144,19 @@ fn Hunt.ranked_steps(
     (members, combinations, contexts) => {
       if effort.is_spent() { return }
       effort.charge(:visit_group(@original.row_count()))
-      var best: Step? = none
+      var best: Split? = none
       for level, lenient in @merges(sketch, combinations, contexts, level_count, edit effort) {
         if @cells_with_exceptions(sketch, members.size, lenient) is some(cells)
             and cells < (best?.cells else sketch.cells) {
-          best = Step { members, level, cells }
+          best = Split { members, level, cells }
         }
 
-        if best is some(step) { ranked[level].push(step) }
+        if best is some(split) { ranked[level].push(split) }
       }
     },
   )
 
-  ranked.map(steps => steps.sorted_by(step => step.cells))
+  ranked.map(splits => splits.sorted_by(split => split.cells))
 }
 
 fn Hunt.merges(
@@ -186,22 +188,22 @@ fn Hunt.cells_with_exceptions(
   cells + table_cells(lenient.outvoted, @original.fields.size)
 }
 
-// Works the step's merge out again, since keeping one for every group would take too much memory.
-fn Hunt.after(self, sketch: Sketch, step: Step, edit effort: Effort) -> Sketch {
+// Works the split's merge out again, since keeping one for every group would take too much memory.
+fn Hunt.after(self, sketch: Sketch, split: Split, edit effort: Effort) -> Sketch {
   effort.charge(:redo_sketch(@original.row_count(), sketch.columns.size))
   var columns = List<Partition>()
   for at, column in sketch.columns {
-    if not step.members.has(at) { columns.push(column) }
+    if not split.members.has(at) { columns.push(column) }
   }
 
-  combinations = Partition.joint(step.members.map(at => sketch.columns[at]), @original.row_count())
+  combinations = Partition.joint(split.members.map(at => sketch.columns[at]), @original.row_count())
   contexts = Partition.joint(columns, @original.row_count())
-  merges = @merges(sketch, combinations, contexts, step.level + 1, edit effort)
-  categories = merges[step.level].merged.categories
+  merges = @merges(sketch, combinations, contexts, split.level + 1, edit effort)
+  categories = merges[split.level].merged.categories
   var cells_before = sketch.cells_before
   if categories.count > 1 {
-    cells_before += table_cells(combinations.count, step.members.size)
-    columns.insert(step.members[0], categories.select(combinations.ids))
+    cells_before += table_cells(combinations.count, split.members.size)
+    columns.insert(split.members[0], categories.select(combinations.ids))
   }
 
   @sketch(columns, cells_before)

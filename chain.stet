@@ -1,6 +1,6 @@
 // Linked tables that stand in for one original table.
 
-part report, savings, sheets, proofs/marks, proofs/naming
+part inferred, report, savings, sheets, proofs/marks, proofs/naming
 
 import csv
 import unicode

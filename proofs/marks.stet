@@ -323,6 +323,28 @@ proof fn a_guess_leaves_a_gap(linked: Chain, key: [Text], values: List<Text>) {
   pigeonhole_in_range(cases, case => linked.case_number(key, case), 0, linked.case_count(key))
 }
 
+// So a set that has every row with a gap has the row of every inferred answer.
+proof fn gaps_cover_every_guess(linked: Chain, inferring: Set<List<Text>>) {
+  spec last = linked.tables[linked.tables.size - 1]
+
+  require every at in 0..last.rows.size {
+    inferring.has(last.rows.key_at(at)) or not linked.has_gap(last.rows.key_at(at))
+  }
+
+  claim every values: List<Text> {
+    if is_case(linked.original.inputs, values)
+        and not linked.original.rows.has(values)
+        and outcome_for(linked.tables, linked.original, values) is not none {
+      any key in inferring { linked.reaches(values, key) }
+    }
+  } by {
+    row = lookup.matching_row(last, linked.wanted(linked.tables.size - 1, values)) else 0
+    prove lookup.matching_row(last, linked.wanted(linked.tables.size - 1, values)) == row
+    a_guess_leaves_a_gap(linked, last.rows.key_at(row), values)
+    prove inferring.has(last.rows.key_at(row))
+  }
+}
+
 // Whether a count that stops at the largest Int is no less than the exact one.
 spec fn covers(count: Int, exact: Int) -> Bool {
   0 <= exact and min(exact, Int.max_value()) <= count

@@ -1,6 +1,6 @@
 // Linked tables that stand in for one original table.
 
-part inferred, report, savings, sheets, proofs/marks, proofs/naming
+part inferred, left_out, report, savings, sheets, proofs/marks, proofs/naming
 
 import csv
 import unicode
@@ -229,7 +229,7 @@ fn Chain.category(self, name: Str) -> Column fails NameError {
 fn Chain.replace_tables(edit self, take renamed: List<Table>) {
   if missed_cases(renamed, @original).rows != @exceptions.rows
       or not can_stand_in(renamed, @exceptions, @original) {
-    panic("an unused name changes no outcome")
+    panic("a name that nothing else has changes no outcome")
   }
 
   @tables = renamed

@@ -311,11 +311,11 @@ test "the mark can't be mistaken for an exception's text" {
 
   original = table_of([header, "sun {usual}", "rain {usual}", odd])
   chain = Chain.checked(original, [table_of(["plan", usual])], 1) else panic("only fog is odd")
-  expect chain.unused_mark() == "(**)"
+  expect chain.inferred_mark() == "(**)"
 }
 
 test "without exceptions, an input that isn't needed makes no difference to the mark" {
   original = table_of(["sky(*) plan", "sun walk", "rain walk"])
   chain = Chain.checked(original, [table_of(["plan", "walk"])], 1) else panic("it's always walk")
-  expect chain.unused_mark() == "(*)"
+  expect chain.inferred_mark() == "(*)"
 }

@@ -25,7 +25,7 @@ pub fn Chain.inferring_rows(self) -> Set<List<Text>> {
   last = @tables[@tables.size - 1]
   specified = @count_specified()
   counts = @count_ways()
-  unused_cases = @count_unused_cases()
+  left_out_cases = @count_left_out_cases()
   var inferring = Set<List<Text>>()
   for row in 0..last.rows.size {
     invariant every at in 0..row {
@@ -37,11 +37,11 @@ pub fn Chain.inferring_rows(self) -> Set<List<Text>> {
     proof last_row_is_covered(self, counts, key)
     proof product_is_covered(
       ways,
-      unused_cases,
+      left_out_cases,
       radix.product(@ways_by_column(@tables.size - 1, key)),
-      radix.product(@unused_sizes()),
+      radix.product(@left_out_sizes()),
     )
-    if ways.saturating_mul(unused_cases) > (specified.get(key) else 0) { inferring.add(key) }
+    if ways.saturating_mul(left_out_cases) > (specified.get(key) else 0) { inferring.add(key) }
   }
 
   proof gaps_cover_every_guess(self, inferring)
@@ -84,13 +84,13 @@ fn Chain.count_specified(self) -> Map<List<Text>, Int> {
   specified
 }
 
-// How many combinations there are of the inputs that no table reads.
-fn Chain.count_unused_cases(self) -> Int {
-  claim covers(result, radix.product(@unused_sizes()))
+// How many combinations there are of the inputs that are left out.
+fn Chain.count_left_out_cases(self) -> Int {
+  claim covers(result, radix.product(@left_out_sizes()))
 
   var count = 1
   for column in @original.inputs {
-    if @is_unused(column) { count = count.saturating_mul(column.values.size) }
+    if @is_left_out(column) { count = count.saturating_mul(column.values.size) }
   }
 
   count

@@ -6,7 +6,7 @@ part of chain
 // give inferred answers.
 pub fn Chain.report(self) -> Text {
   inferring = @inferring_rows()
-  mark = @unused_mark()
+  mark = @inferred_mark()
   var text = @report_exceptions()
   for at, link in @tables {
     var lines: List<List<Text>> = [header_of(link)]
@@ -65,7 +65,7 @@ fn Override.remark(self) -> Text { "(the tables give {@tables_give else "no answ
 
 // This is "(*)", with more stars if the tables' own text has that, as a footnote in an outcome may.
 // Otherwise a row could seem to be marked when it isn't.
-fn Chain.unused_mark(self) -> Text {
+fn Chain.inferred_mark(self) -> Text {
   // A remark's own bracket could complete a mark, after an outcome that ends with "(*".
   var cells: List<List<Text>> = @overrides().map(row => [row.remark()])
   if not @exceptions.rows.is_empty() { cells += names_and_values(@exceptions) }
@@ -87,21 +87,4 @@ fn names_and_values(link: Table) -> List<List<Text>> {
   }
 
   lines
-}
-
-// The inputs of the original that no table reads, because the specified outcomes can be told
-// without them. Exceptions read every input, so a chain that has any needs them all.
-pub fn Chain.unused_inputs(self) -> List<Column> {
-  @original.inputs.filter(column => @is_unused(column) and @exceptions.rows.is_empty())
-}
-
-// The inputs that no linked table reads, but that are needed to tell whether a case is an
-// exception.
-pub fn Chain.exception_only_inputs(self) -> List<Column> {
-  @original.inputs.filter(column => @is_unused(column) and not @exceptions.rows.is_empty())
-}
-
-// Whether none of the linked tables reads the input.
-fn Chain.is_unused(self, input: Column) -> Bool {
-  not @tables.any(link => link.has_column(input.name))
 }

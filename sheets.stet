@@ -8,8 +8,8 @@ const exceptions_title = "exceptions"
 const left_out_title = "inputs left out"
 
 // The sheets, in the order in which they're read: the exceptions, if there are any, the known
-// values of any inputs that no linked table reads, and then the linked tables. If any rows give
-// inferred answers, the last sheet has one more column, with a note on each of them.
+// values of any inputs that are left out, and then the linked tables. If any rows give inferred
+// answers, the last sheet has one more column, with a note on each of them.
 pub fn Chain.sheets(self, separator: csv.Separator = ',') -> List<Sheet> {
   spec has_exceptions = not @exceptions.rows.is_empty()
   spec leaves_out = @original.inputs.any(input => not @reads(input))
@@ -41,7 +41,7 @@ pub fn Chain.sheets(self, separator: csv.Separator = ',') -> List<Sheet> {
     })
   }
 
-  if @original.inputs.any(input => @is_unused(input)) {
+  if @original.inputs.any(input => @is_left_out(input)) {
     sheets.push(Sheet {
       title: "{sheets.size + 1} {left_out_title}",
       text: @left_out_text(separator),
@@ -74,7 +74,7 @@ fn Chain.left_out_lines(self) -> List<List<Text>> {
 
   var lines: List<List<Text>> = [["input", "value"]]
   for input in @original.inputs {
-    if @is_unused(input) { lines += input.values.map(value => [input.name, value]) }
+    if @is_left_out(input) { lines += input.values.map(value => [input.name, value]) }
   }
 
   lines
@@ -89,7 +89,7 @@ fn Chain.last_text(self, separator: csv.Separator) -> Text {
   inferring = @inferring_rows()
   var lines = lines_of(last)
   if not inferring.is_empty() {
-    lines[0].push(@unused_note_name())
+    lines[0].push(@note_column_name())
     for row in 0..last.rows.size {
       invariant every done in 0..row {
         lines[done + 1].size == last.inputs.size + 2
@@ -112,7 +112,7 @@ fn Chain.last_text(self, separator: csv.Separator) -> Text {
 }
 
 // Sheets are linked by their columns' names, so the notes mustn't share one.
-fn Chain.unused_note_name(self) -> Text {
+fn Chain.note_column_name(self) -> Text {
   var name = "note", number = 1
   while @has_column(name) {
     number += 1
@@ -176,7 +176,7 @@ spec fn shows_line(cells: [List<u8>], inputs: [Text], output: Str) -> Bool {
 
 spec fn Chain.reads(self, input: Column) -> Bool { @tables.any(link => link.reads(input.name)) }
 
-// Whether the lines below the header are the known values of the inputs that no table reads.
+// Whether the lines below the header are the known values of the inputs that are left out.
 spec fn Chain.lists_left_out(self, found: [List<List<u8>>]) -> Bool {
   (every input in @original.inputs {
     @reads(input) or every value in input.values {

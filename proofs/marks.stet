@@ -196,26 +196,26 @@ proof fn agreement_spreads(linked: Chain, at: Int, a: [Text], b: [Text]) {
 }
 
 // An input that a table reads is told by the ways, and any other is a digit of its own.
-spec fn Chain.unused_sizes(self) -> [Int] {
-  @original.inputs.map(column => if @is_unused(column) { column.values.size } else { 1 })
+spec fn Chain.left_out_sizes(self) -> [Int] {
+  @original.inputs.map(column => if @is_left_out(column) { column.values.size } else { 1 })
 }
 
-spec fn Chain.unused_digits(self, values: [Text]) -> [Int] {
+spec fn Chain.left_out_digits(self, values: [Text]) -> [Int] {
   range_list(0, min(@original.inputs.size, values.size)).map(at => {
     column = @original.inputs[at]
-    if @is_unused(column) { column.values.position(values[at]) else 0 } else { 0 }
+    if @is_left_out(column) { column.values.position(values[at]) else 0 } else { 0 }
   })
 }
 
 spec fn Chain.case_count(self, key: [Text]) -> Int {
-  radix.product(@ways_by_column(@tables.size - 1, key)) * radix.product(@unused_sizes())
+  radix.product(@ways_by_column(@tables.size - 1, key)) * radix.product(@left_out_sizes())
 }
 
 spec fn Chain.case_number(self, key: [Text], values: [Text]) -> Int {
   last = @tables.size - 1
   radix.number(@ways_taken(last, values), @ways_by_column(last, key)) * radix.product(
-    @unused_sizes()
-  ) + radix.number(@unused_digits(values), @unused_sizes())
+    @left_out_sizes()
+  ) + radix.number(@left_out_digits(values), @left_out_sizes())
 }
 
 spec fn Chain.is_case_of(self, key: [Text], values: [Text]) -> Bool {
@@ -227,16 +227,16 @@ spec fn Chain.is_case_of(self, key: [Text], values: [Text]) -> Bool {
 proof fn case_number_fits(linked: Chain, key: [Text], values: [Text]) {
   require linked.is_case_of(key, values)
   claim 0 <= linked.case_number(key, values) < linked.case_count(key)
-  claim radix.are_digits(linked.unused_digits(values), linked.unused_sizes())
+  claim radix.are_digits(linked.left_out_digits(values), linked.left_out_sizes())
 
   last = linked.tables.size - 1
   ways_fit(linked, last, values, key)
-  radix.number_fits(linked.unused_digits(values), linked.unused_sizes())
+  radix.number_fits(linked.left_out_digits(values), linked.left_out_sizes())
 }
 
 proof fn read_input_agrees(linked: Chain, input: Int, a: [Text], b: [Text]) {
   require 0 <= input < linked.original.inputs.size,
-    not linked.is_unused(linked.original.inputs[input]),
+    not linked.is_left_out(linked.original.inputs[input]),
     lookup.is_answered(linked.tables, linked.original, a),
     linked.agree_in(linked.tables.size - 1, a, b)
   claim a.get(input) == b.get(input)
@@ -254,23 +254,23 @@ proof fn case_number_is_unique(linked: Chain, key: [Text], a: [Text], b: [Text])
   claim a == b
 
   last = linked.tables.size - 1
-  sizes = linked.unused_sizes()
+  sizes = linked.left_out_sizes()
   case_number_fits(linked, key, a)
   case_number_fits(linked, key, b)
-  radix.number_fits(linked.unused_digits(a), sizes)
-  radix.number_fits(linked.unused_digits(b), sizes)
+  radix.number_fits(linked.left_out_digits(a), sizes)
+  radix.number_fits(linked.left_out_digits(b), sizes)
   radix.pair_is_unique(
     radix.number(linked.ways_taken(last, a), linked.ways_by_column(last, key)),
-    radix.number(linked.unused_digits(a), sizes),
+    radix.number(linked.left_out_digits(a), sizes),
     radix.number(linked.ways_taken(last, b), linked.ways_by_column(last, key)),
-    radix.number(linked.unused_digits(b), sizes),
+    radix.number(linked.left_out_digits(b), sizes),
     radix.product(sizes),
   )
-  radix.number_is_unique(linked.unused_digits(a), linked.unused_digits(b), sizes)
+  radix.number_is_unique(linked.left_out_digits(a), linked.left_out_digits(b), sizes)
   same_row_same_number(linked, last, a, b, key)
   prove every at, column in linked.original.inputs { a[at] == b[at] } by {
-    prove linked.unused_digits(a)[at] == linked.unused_digits(b)[at]
-    if not linked.is_unused(column) { read_input_agrees(linked, at, a, b) }
+    prove linked.left_out_digits(a)[at] == linked.left_out_digits(b)[at]
+    if not linked.is_left_out(column) { read_input_agrees(linked, at, a, b) }
   }
 }
 

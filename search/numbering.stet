@@ -46,7 +46,7 @@ fn Writer.write_children(edit self, node: Node) -> List<Column> {
 fn Writer.write_category(edit self, node: Node) -> Column {
   inputs = @write_children(node)
   labels = List.filled_by(node.outcomes.count, id => "#{id + 1}")
-  category = Column { name: @unused_name(), values: Set.of(labels) }
+  category = Column { name: @next_category_name(), values: Set.of(labels) }
 
   // A category is easier to name when its rows are together.
   rows = List.filled_by(node.row_count(), row => row).sorted_by(row => node.outcomes.ids[row])
@@ -54,7 +54,7 @@ fn Writer.write_category(edit self, node: Node) -> Column {
   category
 }
 
-fn Writer.unused_name(edit self) -> Text {
+fn Writer.next_category_name(edit self) -> Text {
   loop {
     @last_number += 1
     name = "category {@last_number}"

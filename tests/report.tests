@@ -85,9 +85,9 @@ fn check_report(chain: Chain, specified: Map<List<Text>, Text>) {
     notes.push("(*) This row also answers cases that were unspecified. Those answers are inferred.")
   }
 
-  unused = names.filter(name => not printed.any(link => link.inputs.has(name)))
+  left_out = names.filter(name => not printed.any(link => link.inputs.has(name)))
   kind = if exceptions.is_empty() { "aren't needed" } else { "only the exceptions read" }
-  if not unused.is_empty() { notes.push("Inputs that {kind}: {unused.join(", ")}") }
+  if not left_out.is_empty() { notes.push("Inputs that {kind}: {left_out.join(", ")}") }
 
   cells = exceptions.size * (names.size + 1)
     + printed.sum(link => link.rows.size * (link.inputs.size + 1))

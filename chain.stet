@@ -1,6 +1,6 @@
 // Linked tables that stand in for one original table.
 
-part inferred, left_out, report, savings, sheets, proofs/marks, proofs/naming
+part inferred, left_out, report, savings, sheets, proofs/marks, proofs/naming, proofs/sheet_lines
 
 import csv
 import unicode

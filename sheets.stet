@@ -91,22 +91,13 @@ fn Chain.last_text(self, separator: csv.Separator) -> Text {
   if not inferring.is_empty() {
     lines[0].push(@note_column_name())
     for row in 0..last.rows.size {
-      invariant every done in 0..row {
-        lines[done + 1].size == last.inputs.size + 2
-          and if inferring.has(last.rows.key_at(done)) {
-            lines[done + 1][last.inputs.size + 1] == inferred_note
-          }
-      }
+      invariant has_notes_before(row, lines, last, inferring)
 
       lines[row + 1].push(if inferring.has(last.rows.key_at(row)) { inferred_note } else { "" })
     }
   }
 
   text = to_csv(lines, separator)
-  prove every row in 0..last.rows.size {
-    if inferring.has(last.rows.key_at(row)) { has_note(read_back(text, separator), last, row) }
-  }
-
   proof marked_rows_have_notes(self, inferring, read_back(text, separator))
   text
 }
@@ -148,15 +139,12 @@ fn to_csv(lines: [List<Text>], separator: csv.Separator) -> Text {
   writer.take_text()
 }
 
+// The rest of this file defines the terms that `sheets` makes its claims in. The steps that prove
+// them are in proofs/sheet_lines.stet.
+
 // The cells that a CSV reader finds in a text.
 spec fn read_back(text: Str, separator: u8) -> List<List<List<u8>>> {
   csv.table_of(csv.without_bom(text, true), separator)
-}
-
-spec fn has_lines(found: [List<List<u8>>], lines: [List<Text>]) -> Bool {
-  found.size == lines.size and every at, line in lines {
-    found[at].size == line.size and every column, cell in line { found[at][column] == cell.bytes }
-  }
 }
 
 // Whether there's a line for the header and one for each row. A note may follow a line's cells.
@@ -194,27 +182,6 @@ spec fn shows_value(cells: [List<u8>], input: Column, value: Str) -> Bool {
   cells.size == 2 and cells[0] == input.name.bytes and cells[1] == value.bytes
 }
 
-// These two say the same of the lines before they're written, which is where the proof starts.
-spec fn Chain.has_all_left_out(self, lines: [List<Text>]) -> Bool {
-  every input in @original.inputs {
-    @reads(input) or every value in input.values {
-      any line in 1..lines.size { is_line(lines[line], input, value) }
-    }
-  }
-}
-
-spec fn Chain.has_only_left_out(self, lines: [List<Text>]) -> Bool {
-  every line in 1..lines.size {
-    any input in @original.inputs {
-      not @reads(input) and any value in input.values { is_line(lines[line], input, value) }
-    }
-  }
-}
-
-spec fn is_line(line: [Text], input: Column, value: Str) -> Bool {
-  line.size == 2 and line[0] == input.name and line[1] == value
-}
-
 // Whether each unspecified case that gets an answer gets it from a row that has the note. `found`
 // is the last sheet.
 spec fn Chain.notes_every_guess(self, found: [List<List<u8>>]) -> Bool {
@@ -233,24 +200,4 @@ spec fn Chain.notes_every_guess(self, found: [List<List<u8>>]) -> Bool {
 spec fn has_note(found: [List<List<u8>>], link: Table, row: Int) -> Bool {
   cells = found.get(row + 1) else return false
   cells.size == link.inputs.size + 2 and cells[link.inputs.size + 1] == inferred_note.bytes
-}
-
-// `inferring_rows` claims that every guess comes from one of its rows, so notes on those suffice.
-proof fn marked_rows_have_notes(chain: Chain, inferring: Set<List<Text>>, found: [List<List<u8>>]) {
-  spec last = chain.tables[chain.tables.size - 1]
-
-  require every values: List<Text> {
-    if is_case(chain.original.inputs, values)
-        and not chain.original.rows.has(values)
-        and outcome_for(chain.tables, chain.original, values) is not none {
-      any key in inferring { chain.reaches(values, key) }
-    }
-  }
-
-  require every key in inferring { last.rows.has(key) }
-  require every row in 0..last.rows.size {
-    if inferring.has(last.rows.key_at(row)) { has_note(found, last, row) }
-  }
-
-  claim chain.notes_every_guess(found)
 }

@@ -1,4 +1,4 @@
-import ./samples { every_case, heading, table_of }
+import ./tests/helpers/samples { every_case, heading, table_of }
 
 // Snow and rain are alike. Nothing is said of snow at night, or of sun at dusk.
 fn outings() -> Table {

@@ -1,4 +1,4 @@
-import ./samples { table_of }
+import ./tests/helpers/samples { table_of }
 
 test "the last column is the outcome, and a blank one leaves the case unspecified" {
   var expected = table_of(["sky day plan", "sun Sunday walk", "rain Sunday read"])

@@ -1,4 +1,4 @@
-import ./samples { table_of }
+import ./tests/helpers/samples { table_of }
 
 fn outings() -> Table {
   table_of(["sky wind plan", "sun calm walk", "rain gale read"])

@@ -1,5 +1,5 @@
 import random
-import ./samples { heading, table_by, table_of }
+import ./tests/helpers/samples { heading, table_by, table_of }
 
 // This is 0, 1 or 2, and no two of its inputs can be merged without the third.
 fn risk(a: Int, b: Int, c: Int) -> Int {

@@ -2,7 +2,7 @@
 // changes where it stops. If you mean to change that, update the figures.
 
 import ../decision_table { Table }
-import ../samples { Draws, numbered_inputs }
+import ../tests/helpers/samples { Draws, numbered_inputs }
 import ../tablesplit { split }
 import ./numbering { to_node }
 import ./options { Options }

@@ -2,14 +2,14 @@
 // search's code, and checks that `split` does at least as well.
 
 import ../tablesplit { Table, split }
-import ./plain { groups_of }
-import ./planted
+import ./helpers/model { groups_of }
+import ./helpers/planted
 
 // How many ways the group's combinations behave. In a complete table, two are alike exactly when
 // they have the same outcome for every value of the other inputs.
 fn count_behaviors(original: Table, group: [Int]) -> Int {
   var outcomes = Map<List<Text>, List<Text>>()
-  for values in plain.all_cases(original) {
+  for values in model.all_cases(original) {
     outcomes.get_or_insert(group.map(at => values[at]), []).push(original.rows[values])
   }
 

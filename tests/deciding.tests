@@ -1,11 +1,11 @@
 // Wide tables with many gaps, in which some inputs decide the outcome and the others are noise.
 
 import random
-import ../samples { Draws, heading, numbered_inputs }
+import ./helpers/samples { Draws, heading, numbered_inputs }
 import ../tablesplit { Table, split }
-import ./insurer { insurer_cases, insurer_inputs, usual_band }
-import ./plain
-import ./planted
+import ./helpers/insurer { insurer_cases, insurer_inputs, usual_band }
+import ./helpers/model
+import ./helpers/planted
 
 // Puts `items` among `others`, starting at `place`.
 fn placed(items: [Text], others: [Text], place: Int) -> List<Text> {
@@ -100,12 +100,12 @@ type Quarters = Int where 0 <= it <= 4
 
 // `share` is how much of the smallest such table's saving is asked for as the minimum.
 fn check_promise(original: Table, size: GroupSize, share: Quarters, max_exceptions: Int) {
-  groups = plain.groups_of(List.filled_by(original.inputs.size, at => at), size) + [[]]
+  groups = model.groups_of(List.filled_by(original.inputs.size, at => at), size) + [[]]
   fewest = groups.filter_map(group => cells_with_only(group, original)).min() else return
   min_saving = max((original.cells() - fewest) * share / 4, 1)
   chain = split(original, size, min_saving, max_exceptions)
   expect chain.cells() <= fewest
-  plain.check_savings(chain, min_saving)
+  model.check_savings(chain, min_saving)
 }
 
 test "a chain is no larger than a table of any few inputs that decide the outcome" (

@@ -1,9 +1,9 @@
 // Tables with one-off rows, and the exceptions that `split` finds in them.
 
 import random
-import ../samples { every_case, heading, referrals, table_of, words_of }
+import ./helpers/samples { every_case, heading, referrals, table_of, words_of }
 import ../tablesplit { Chain, Override, Table, split }
-import ./insurer { insurer_cases, insurer_inputs, usual_band }
+import ./helpers/insurer { insurer_cases, insurer_inputs, usual_band }
 
 // `band` is given each case's number, from 1, and its values. It returns none to leave a gap.
 fn insurer(band: fn(Int, [Text]) -> Text?) -> Table {

@@ -1,6 +1,6 @@
 // Which names a category and its values may be given.
 
-import ../samples { weather }
+import ./helpers/samples { weather }
 import ../tablesplit { Chain, read_csv, split }
 
 fn unnamed_chain() -> Chain { split(weather(), min_saving: 10) }

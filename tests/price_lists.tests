@@ -1,7 +1,7 @@
 // Long price lists with typing mistakes, in which postcodes fall into very many zones.
 
 import random
-import ../samples { Draws }
+import ./helpers/samples { Draws }
 import ../tablesplit { Chain, Override, Table, split }
 
 // Has five postcodes for each zone, by 20 weights. At weight 7, the price is 1 too high for

@@ -1,6 +1,6 @@
 // The exact titles and texts of a chain's sheets.
 
-import ../samples { referrals, table_of, weather }
+import ./helpers/samples { referrals, table_of, weather }
 import ../tablesplit { Chain, Sheet, Table, read_csv, split }
 
 fn sheet(title: Str, lines: [Text]) -> Sheet { Sheet { title, text: lines.join("\r\n") + "\r\n" } }

@@ -1,6 +1,6 @@
 // An insurer's 648 cases, which split into 125 cells. The channel doesn't matter.
 
-import ../samples { every_case, words_of }
+import ./samples { every_case, words_of }
 
 pub const insurer_inputs: List<Text> = ["age", "smoker", "bmi", "plan", "region", "channel"]
 

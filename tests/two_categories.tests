@@ -1,8 +1,8 @@
-// Checks `split` on generated tables against a plain reading of the tables that it returns.
+// Checks `split` against the model, on generated tables of five inputs and two hidden categories.
 
-import ../samples { every_case }
+import ./helpers/samples { every_case }
 import ../tablesplit { Table, split }
-import ./plain { count_cells, read_off }
+import ./helpers/model { count_cells, read_off }
 
 type Trit = Int where 0 <= it <= 2
 
@@ -49,7 +49,7 @@ test "specified cases keep their outcomes, and every other answer is inferred" (
   size: Trit,
 ) {
   specified = specified_cases(recipe)
-  plain.check_answers(split(table_from(specified), max_group_size: size + 1), specified)
+  model.check_answers(split(table_from(specified), max_group_size: size + 1), specified)
 }
 
 test "a table is only split into fewer cells, and each category merges something" (recipe: Recipe) {
@@ -59,7 +59,7 @@ test "a table is only split into fewer cells, and each category merges something
   expect chain.cells() < specified.size * 6
     or (chain.tables.size == 1 and chain.tables[0].rows == specified)
 
-  plain.check_that_each_category_merges(chain)
+  model.check_that_each_category_merges(chain)
 }
 
 test "a complete table ends up no larger than the tables that it was made from" (recipe: Recipe) {
@@ -81,7 +81,7 @@ test "a chance merge doesn't hide the real groups" {
 }
 
 fn check_that_each_split_pays(recipe: Recipe, min_saving: Int = 1) {
-  plain.check_savings(
+  model.check_savings(
     split(table_from(specified_cases(recipe)), min_saving: min_saving),
     min_saving,
   )
@@ -129,7 +129,7 @@ test "naming never changes an answer" (recipe: Recipe, namings: [Naming; 12]) {
 
 test "a row is marked exactly when an inferred answer comes from it" (recipe: Recipe) {
   chain = split(table_from(specified_cases(recipe)))
-  expect chain.inferring_rows() == plain.rows_that_infer(chain)
+  expect chain.inferring_rows() == model.rows_that_infer(chain)
 }
 
 test "a table of scattered cases keeps its outcomes" (rows: List<([Trit; 5], Trit)>, size: u8) {

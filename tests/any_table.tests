@@ -1,9 +1,9 @@
 // Checks `split` on tables whose inputs and hidden categories differ from one run to the next.
 
-import ../samples { heading }
+import ./helpers/samples { heading }
 import ../tablesplit { Chain, Table, split }
-import ./plain
-import ./planted
+import ./helpers/model
+import ./helpers/planted
 
 type GroupSize = Int where 1 <= it <= 4
 
@@ -16,16 +16,16 @@ test "a table of any shape keeps its outcomes, and has its guesses marked" (
 ) {
   made = planted.any_table(seed)
   chain = split(made.original, max_group_size: size, min_saving: min_saving_for(extra))
-  plain.check_answers(chain, made.specified)
-  expect chain.inferring_rows() == plain.rows_that_infer(chain)
+  model.check_answers(chain, made.specified)
+  expect chain.inferring_rows() == model.rows_that_infer(chain)
 }
 
 test "in a table of any shape, each split merges something and pays" (seed: u64, extra: u8?) {
   min_saving = min_saving_for(extra)
   chain = split(planted.any_table(seed).original, min_saving: min_saving)
-  expect chain.cells() == plain.count_cells(chain.tables)
-  plain.check_that_each_category_merges(chain)
-  plain.check_savings(chain, min_saving)
+  expect chain.cells() == model.count_cells(chain.tables)
+  model.check_that_each_category_merges(chain)
+  model.check_savings(chain, min_saving)
 }
 
 test "categories, their values and the rows are in the order that NOTES.md gives" (
@@ -35,7 +35,7 @@ test "categories, their values and the rows are in the order that NOTES.md gives
   chain = split(planted.any_table(seed).original, min_saving: min_saving_for(extra))
   cases = chain.original.rows.keys()
   for at, link in chain.tables[..chain.tables.size - 1] {
-    labels = Set.of(cases.filter_map(values => plain.read_off(chain, link.output.name, values)))
+    labels = Set.of(cases.filter_map(values => model.read_off(chain, link.output.name, values)))
     expect link.output.name == "category {at + 1}"
     expect labels.keys() == List.filled_by(labels.size, id => "#{id + 1}")
     expect link.rows.values()
@@ -45,7 +45,7 @@ test "categories, their values and the rows are in the order that NOTES.md gives
 
   last = chain.tables[chain.tables.size - 1]
   reached = cases.map(
-    values => last.inputs.filter_map(column => plain.read_off(chain, column.name, values))
+    values => last.inputs.filter_map(column => model.read_off(chain, column.name, values))
   )
   expect last.rows.keys() == Set.of(reached).keys()
 }
@@ -54,7 +54,7 @@ test "categories that feed each other are all found" (seed: u64) {
   made = planted.nested_table(seed)
   chain = split(made.original)
   expect chain.cells() == made.cells and chain.tables.size == made.original.inputs.size - 1
-  plain.check_answers(chain, made.specified)
+  model.check_answers(chain, made.specified)
 }
 
 // A search that found less would still keep every rule, so this holds it to what it finds today.
@@ -89,11 +89,11 @@ test "a table with odd cases keeps its outcomes, and has just its guesses marked
   made = planted.with_odd_cases(seed)
   min_saving = min_saving_for(extra)
   chain = split(made.original, size, min_saving, Int(limit))
-  plain.check_answers(chain, made.specified, Int(limit))
-  plain.check_that_each_category_merges(chain)
-  plain.check_savings(chain, min_saving)
-  expect chain.inferring_rows() == plain.rows_that_infer(chain)
-  expect chain.cells() == plain.count_cells([chain.exceptions] + chain.tables)
+  model.check_answers(chain, made.specified, Int(limit))
+  model.check_that_each_category_merges(chain)
+  model.check_savings(chain, min_saving)
+  expect chain.inferring_rows() == model.rows_that_infer(chain)
+  expect chain.cells() == model.count_cells([chain.exceptions] + chain.tables)
   expect heading(chain.exceptions) == heading(made.original)
   expect chain.exceptions.rows.keys()
     == made.specified.keys().filter(values => chain.exceptions.rows.has(values))

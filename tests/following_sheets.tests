@@ -4,8 +4,8 @@ import csv
 import random
 import unicode
 import ../tablesplit { Chain, Sheet, Table, split }
-import ./plain
-import ./planted
+import ./helpers/model
+import ./helpers/planted
 
 // Each could be altered on the way, or be taken for something else. There are enough to give every
 // column of a generated table, and every value of a column, a different one.
@@ -50,7 +50,7 @@ fn respell(plain_table: Table, words: [Text]) -> Table {
     made.add(values.map(value => word_for(value, words)), word_for(outcome, words))
   }
 
-  for values in plain.all_cases(plain_table) {
+  for values in model.all_cases(plain_table) {
     made.mention(values.map(value => word_for(value, words)))
   }
 
@@ -169,7 +169,7 @@ test "the sheets give every specified outcome, no guess without a note, and none
   expect open_sheets(chain, other_separator) == opened
 
   var guesses = Set<OpenedRow>()
-  for values in plain.all_cases(original) {
+  for values in model.all_cases(original) {
     reached = trace_case(opened, original, values)
     if original.rows.get(values) is some(outcome) {
       expect reached?.outcome == outcome

@@ -1,8 +1,8 @@
-// A plain reading of a chain's tables, which shares no code with the package, and the rules that
-// it lets a test check.
+// The model that tests judge a chain by. It's a plain reading of the chain's tables, and has to
+// share no code with the package, or one slip would change both.
 
-import ../samples { every_case }
-import ../tablesplit { Chain, Table }
+import ./samples { every_case }
+import ../../tablesplit { Chain, Table }
 
 // Every case that can be made of a table's values, whether or not it's specified.
 pub fn all_cases(original: Table) -> List<List<Text>> {

@@ -1,8 +1,8 @@
 // Reads the report's text as a person would, and checks the answers that they would get from it.
 
 import ../tablesplit { Chain, split }
-import ./plain
-import ./planted
+import ./helpers/model
+import ./helpers/planted
 
 data Printed { inputs: List<Text>, output: Text, rows: List<PrintedRow> }
 data PrintedRow { values: List<Text>, outcome: Text, is_marked: Bool }
@@ -63,7 +63,7 @@ fn check_report(chain: Chain, specified: Map<List<Text>, Text>) {
   printed = blocks[min(exceptions.size, 1)..blocks.size - 1].map(parse_table)
 
   var guesses = Set<PrintedRow>()
-  for values in plain.all_cases(chain.original) {
+  for values in model.all_cases(chain.original) {
     reached = trace_case(printed, names, values)
     if exceptions.get(values) is some((outcome, remark)) {
       expect specified.get(values) == outcome and reached?.outcome != outcome
@@ -119,7 +119,7 @@ fn check_naming(made: planted.Planted, max_exceptions: Int) {
   }
 
   check_report(chain, made.specified)
-  for values in plain.all_cases(made.original) {
+  for values in model.all_cases(made.original) {
     expect chain.answer(values) == before.answer(values)
   }
 }

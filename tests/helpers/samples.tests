@@ -1,6 +1,6 @@
-// Tables that several files of tests use.
+// Ways to make a table, and the tables that several files of tests use.
 
-import ./decision_table { Table }
+import ../../decision_table { Table }
 
 // Makes a table from lines of words. The first line is the header, and the last word on a line is
 // the output.

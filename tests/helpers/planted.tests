@@ -1,8 +1,8 @@
 // Makes tables of many shapes, each from a random tree of hidden tables.
 
 import random
-import ../samples { every_case }
-import ../tablesplit { Table }
+import ./samples { every_case }
+import ../../tablesplit { Table }
 
 // `cells` is the size of the hidden tables, and `depth` is the most of them that an input passes
 // through. So with a depth of three or more, one category feeds another.

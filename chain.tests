@@ -15,9 +15,9 @@ fn outings() -> Table {
   plans
 }
 
-fn weather() -> Table { table_of(["sky weather", "sun dry", "rain wet", "snow wet"]) }
+fn sky_to_weather() -> Table { table_of(["sky weather", "sun dry", "rain wet", "snow wet"]) }
 
-fn plans(dry_noon: Str) -> Table {
+fn weather_to_plan(dry_noon: Str) -> Table {
   table_of([
     "weather time plan",
     "dry dawn walk",
@@ -31,7 +31,8 @@ fn plans(dry_noon: Str) -> Table {
 }
 
 fn chained_outings() -> Chain {
-  Chain.checked(outings(), [weather(), plans("walk")]) else panic("these tables are right")
+  Chain.checked(outings(), [sky_to_weather(), weather_to_plan("walk")])
+    else panic("these tables are right")
 }
 
 test "an answer says whether the original specified it" {
@@ -51,9 +52,9 @@ test "a malformed case is refused, even in a column that no table reads" {
 
 test "the check rejects tables that change or lose an outcome" {
   without_snow = table_of(["sky weather", "sun dry", "rain wet"])
-  expect Chain.checked(outings(), [weather(), plans("read")]) is none
-  expect Chain.checked(outings(), [without_snow, plans("walk")]) is none
-  expect Chain.checked(outings(), [plans("walk"), weather()]) is none
+  expect Chain.checked(outings(), [sky_to_weather(), weather_to_plan("read")]) is none
+  expect Chain.checked(outings(), [without_snow, weather_to_plan("walk")]) is none
+  expect Chain.checked(outings(), [weather_to_plan("walk"), sky_to_weather()]) is none
   expect Chain.checked(outings(), []) is none
 }
 
@@ -61,19 +62,21 @@ test "the check rejects tables that change or lose an outcome" {
 test "the check rejects tables that read an input twice" {
   var twice = Table(["weather", "sky", "time"], "plan")
   for values, outcome in outings().rows {
-    twice.add([weather().rows[values[..1]], values[0], values[2]], outcome)
+    twice.add([sky_to_weather().rows[values[..1]], values[0], values[2]], outcome)
   }
 
-  expect missed_cases([weather(), twice], outings()).rows.is_empty()
-  expect weather().cells() + twice.cells() < 80
-  expect Chain.checked(outings(), [weather(), twice]) is none
+  expect missed_cases([sky_to_weather(), twice], outings()).rows.is_empty()
+  expect sky_to_weather().cells() + twice.cells() < 80
+  expect Chain.checked(outings(), [sky_to_weather(), twice]) is none
 }
 
 test "the check rejects a split that saves nothing" {
   original = table_of(["sky plan", "sun walk", "rain read", "snow read"])
   expect Chain.checked(original, [original]) is not none
-  expect Chain.checked(original, [weather(), table_of(["weather plan", "dry walk", "wet read"])])
-    is none
+  expect Chain.checked(original, [
+    sky_to_weather(),
+    table_of(["weather plan", "dry walk", "wet read"]),
+  ]) is none
 
   // These have exactly the original's cells.
   empty = table_of(["sky plan"])
@@ -90,8 +93,8 @@ test "a split is judged by what it saves itself, whatever the total is" {
 test "a split that adds cells is found, though it only feeds a category" {
   clouds = table_of(["sky clouds", "sun none", "rain gray", "snow white"])
   by_clouds = table_of(["clouds weather", "none dry", "gray wet", "white wet"])
-  chain =
-    Chain.checked(outings(), [clouds, by_clouds, plans("walk")]) else panic("the total is less")
+  chain = Chain.checked(outings(), [clouds, by_clouds, weather_to_plan("walk")])
+    else panic("the total is less")
   expect chain.savings() == [-6, 3]
   expect not chain.check_savings(1)
 }
@@ -216,7 +219,8 @@ fn odd_outings() -> Table {
 }
 
 fn chained_odd_outings() -> Chain {
-  Chain.checked(odd_outings(), [weather(), plans("walk")], 3) else panic("three cases are odd")
+  Chain.checked(odd_outings(), [sky_to_weather(), weather_to_plan("walk")], 3)
+    else panic("three cases are odd")
 }
 
 test "the cases that the tables don't get right are the exceptions, if that many are allowed" {

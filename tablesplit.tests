@@ -139,10 +139,3 @@ test "a repeated header is a case like any other" {
   expect chain.cells() == 6 and chain.original.cells() == 6
   expect chain.answer(["age"]) == :specified("verdict")
 }
-
-// A search that compared each row with every other would exceed the test's time limit.
-test "a long price list is split in good time" {
-  var prices = Table(["weight", "zone"], "price")
-  for row in 0..122_500 { prices.add(["{row / 350}", "{row % 350}"], "{row}") }
-  expect split(prices).cells() == prices.cells()
-}

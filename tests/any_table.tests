@@ -3,9 +3,8 @@
 import ./helpers/samples { heading }
 import ../tablesplit { Chain, Table, split }
 import ./helpers/model
+import ./helpers/options { GroupSize }
 import ./helpers/planted
-
-type GroupSize = Int where 1 <= it <= 4
 
 fn min_saving_for(extra: u8?) -> Int { Int(extra else 0) / 4 + 1 }
 

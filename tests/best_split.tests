@@ -3,6 +3,7 @@
 
 import ../tablesplit { Table, split }
 import ./helpers/model { groups_of }
+import ./helpers/options { GroupSize, Quarters }
 import ./helpers/planted
 
 // How many ways the group's combinations behave. In a complete table, two are alike exactly when
@@ -46,9 +47,6 @@ fn without_unneeded_inputs(original: Table) -> Table {
   for values, outcome in original.rows { narrow.add(needed.map(at => values[at]), outcome) }
   narrow
 }
-
-type GroupSize = Int where 1 <= it <= 4
-type Quarters = Int where 0 <= it <= 4
 
 test "a chain saves as much as the best single split, if that one saves enough" (
   seed: u64,

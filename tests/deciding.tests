@@ -5,6 +5,7 @@ import ./helpers/samples { Draws, heading, numbered_inputs }
 import ../tablesplit { Table, split }
 import ./helpers/insurer { insurer_cases, insurer_inputs, usual_band }
 import ./helpers/model
+import ./helpers/options { GroupSize, Quarters }
 import ./helpers/planted
 
 // Puts `items` among `others`, starting at `place`.
@@ -94,9 +95,6 @@ fn cells_with_only(inputs: [Int], original: Table) -> Int? {
 
   rows.size * (inputs.size + 1)
 }
-
-type GroupSize = Int where 1 <= it <= 4
-type Quarters = Int where 0 <= it <= 4
 
 // `share` is how much of the smallest such table's saving is asked for as the minimum.
 fn check_promise(original: Table, size: GroupSize, share: Quarters, max_exceptions: Int) {

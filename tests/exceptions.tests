@@ -1,7 +1,7 @@
 // Tables with one-off rows, and the exceptions that `split` finds in them.
 
 import random
-import ./helpers/samples { every_case, heading, referrals, table_of, words_of }
+import ./helpers/samples { heading, referrals, table_of, weather, words_of }
 import ../tablesplit { Chain, Override, Table, split }
 import ./helpers/insurer { insurer_cases, insurer_inputs, usual_band }
 
@@ -101,26 +101,12 @@ test "scattered odd rows are found wherever they are" {
   expect chain.cells() <= 209
 }
 
-// This is README.md's table.
-fn plans() -> Table {
-  var made = Table(["sky", "wind", "day"], "plan")
-  for values in every_case([["sun", "rain", "snow"], ["calm", "gale"]]) {
-    is_fine = values == ["sun", "calm"]
-    made.add(values + ["Friday"], if is_fine { "cycle" } else { "bus" })
-    made.add(values + ["Saturday"], if is_fine { "hike" } else { "shop" })
-    if values[0] != "snow" {
-      made.add(values + ["Sunday"], if is_fine { "swim" } else { "read" })
-    }
-  }
-
-  made
-}
-
 test "a whole combination is set aside, but only if all of it may be" {
-  too_few = split(plans(), min_saving: 10, max_exceptions: 2)
-  expect too_few == split(plans(), min_saving: 10) and too_few.cells() == 36
+  plans = weather(has_snowy_sundays: false)
+  too_few = split(plans, min_saving: 10, max_exceptions: 2)
+  expect too_few == split(plans, min_saving: 10) and too_few.cells() == 36
 
-  chain = split(plans(), min_saving: 10, max_exceptions: 3)
+  chain = split(plans, min_saving: 10, max_exceptions: 3)
   expect chain.answer(["sun", "calm", "Sunday"]) == :specified("swim")
   expect chain.answer(["snow", "calm", "Sunday"]) == :inferred("read")
   expect chain.report() == """

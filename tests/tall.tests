@@ -48,3 +48,10 @@ test "a tall table with many outcomes is searched for exceptions in good time" {
   original = Shape { value_counts: [60_000], outcome_count: 1_000_000, row_count: 60_000 }.made()
   expect split(original, max_exceptions: 12).cells() == original.cells()
 }
+
+// A search that compared each row with every other would exceed the test's time limit.
+test "a long price list is split in good time" {
+  var prices = Table(["weight", "zone"], "price")
+  for row in 0..122_500 { prices.add(["{row / 350}", "{row % 350}"], "{row}") }
+  expect split(prices).cells() == prices.cells()
+}

@@ -56,7 +56,8 @@ pub fn heading(link: Table) -> Text {
   "{link.inputs.map(column => column.name).join(", ")} -> {link.output.name}"
 }
 
-// The sequence of numbers that the owner's cases are drawn from.
+// A fixed sequence of numbers that look random: Park and Miller's generator, from 1. Tests expect
+// exact results of the tables that are drawn from it, and any language can draw the same tables.
 pub data Draws { last: Int = 1 }
 
 pub fn Draws.next(edit self) -> Int {

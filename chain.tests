@@ -1,39 +1,7 @@
-import ./tests/helpers/samples { every_case, heading, table_of }
-
-// Snow and rain are alike. Nothing is said of snow at night, or of sun at dusk.
-fn outings() -> Table {
-  var plans = Table(["sky", "wind", "time"], "plan")
-  for values in every_case([
-    ["sun", "rain", "snow"],
-    ["calm", "gale"],
-    ["dawn", "noon", "dusk", "night"],
-  ]) {
-    if values is ["snow", _, "night"] | ["sun", _, "dusk"] { continue }
-    plans.add(values, if values[0] == "sun" and values[2] != "night" { "walk" } else { "read" })
-  }
-
-  plans
+import ./tests/helpers/outings {
+  chained_odd_outings, chained_outings, odd_outings, outings, sky_to_weather, weather_to_plan,
 }
-
-fn sky_to_weather() -> Table { table_of(["sky weather", "sun dry", "rain wet", "snow wet"]) }
-
-fn weather_to_plan(dry_noon: Str) -> Table {
-  table_of([
-    "weather time plan",
-    "dry dawn walk",
-    "dry noon {dry_noon}",
-    "dry night read",
-    "wet dawn read",
-    "wet noon read",
-    "wet dusk read",
-    "wet night read",
-  ])
-}
-
-fn chained_outings() -> Chain {
-  Chain.checked(outings(), [sky_to_weather(), weather_to_plan("walk")])
-    else panic("these tables are right")
-}
+import ./tests/helpers/samples { heading, table_of }
 
 test "an answer says whether the original specified it" {
   chain = chained_outings()
@@ -204,23 +172,6 @@ test "a row is marked even if it answers more cases than an Int can count" {
   for value in ["yes", "no"] { original.add(List.filled(70, value), "walk") }
   chain = Chain.checked(original, [table_of(["plan", "walk"])]) else panic("it's always walk")
   expect chain.inferring_rows().size == 1
-}
-
-// The linked tables give another outcome for the first odd case, and none for the other two.
-fn odd_outings() -> Table {
-  var odd = Table(["sky", "wind", "time"], "plan")
-  for values, outcome in outings().rows {
-    odd.add(values, if values == ["rain", "gale", "noon"] { "sail" } else { outcome })
-  }
-
-  odd.add(["sun", "calm", "dusk"], "walk")
-  odd.add(["fog", "calm", "dawn"], "sleep")
-  odd
-}
-
-fn chained_odd_outings() -> Chain {
-  Chain.checked(odd_outings(), [sky_to_weather(), weather_to_plan("walk")], 3)
-    else panic("three cases are odd")
 }
 
 test "the cases that the tables don't get right are the exceptions, if that many are allowed" {

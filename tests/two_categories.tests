@@ -1,48 +1,8 @@
 // Checks `split` against the model, on generated tables of five inputs and two hidden categories.
 
-import ./helpers/samples { every_case }
-import ../tablesplit { Table, split }
+import ../tablesplit { split }
 import ./helpers/model { count_cells, read_off }
-
-type Trit = Int where 0 <= it <= 2
-
-// The outcome of five inputs, through two hidden categories. `changes` then removes cases or gives
-// them other outcomes, and `keep_every` thins out the rest.
-data Recipe {
-  left: [Trit; 9],
-  right: [Trit; 6],
-  top: [Trit; 18],
-  changes: List<(u8, Trit?)>,
-  keep_every: Trit,
-}
-
-fn cases() -> List<List<Text>> {
-  every_case([["0", "1", "2"], ["0", "1"], ["0", "1", "2"], ["0", "1", "2"], ["0", "1"]])
-}
-
-fn specified_cases(recipe: Recipe) -> Map<List<Text>, Text> {
-  changes = Map.of(recipe.changes, ((at, outcome)) => (Int(at), outcome))
-  var specified = Map<List<Text>, Text>()
-  for at, values in cases() {
-    x = values.map(value => Int(value[0]) - '0')
-    left = recipe.left[x[0] * 3 + x[3]]
-    right = recipe.right[x[1] * 3 + x[2]]
-    if changes.get(at) is some(change) {
-      if change is some(outcome) { specified[values] = "{outcome}" }
-    } else if at * 37 % 109 % (recipe.keep_every + 1) == 0 {
-      specified[values] = "{recipe.top[left * 6 + right * 2 + x[4]]}"
-    }
-  }
-
-  specified
-}
-
-fn table_from(specified: Map<List<Text>, Text>) -> Table {
-  var original = Table(["a", "b", "c", "d", "e"], "outcome")
-  for values in cases() { original.mention(values) }
-  for values, outcome in specified { original.add(values, outcome) }
-  original
-}
+import ./helpers/recipes { Recipe, Trit, recipe_cases, specified_cases, table_from }
 
 test "specified cases keep their outcomes, and every other answer is inferred" (
   recipe: Recipe,
@@ -124,7 +84,7 @@ test "naming never changes an answer" (recipe: Recipe, namings: [Naming; 12]) {
     }
   }
 
-  for values in cases() { expect chain.answer(values) == before.answer(values) }
+  for values in recipe_cases() { expect chain.answer(values) == before.answer(values) }
 }
 
 test "a row is marked exactly when an inferred answer comes from it" (recipe: Recipe) {

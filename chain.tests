@@ -16,6 +16,7 @@ test "a malformed case is refused, even in a column that no table reads" {
   chain = chained_outings()
   expect chain.answer(["sun", "noon"]) fails :wrong_value_count(3, 2)
   expect chain.answer(["sun", "gael", "noon"]) fails :unknown_value("wind", "gael")
+  expect "{TableError.unknown_value("wind", "gael")}" == `the column "wind" has no value "gael"`
 }
 
 test "the check rejects tables that change or lose an outcome" {
@@ -73,51 +74,6 @@ test "leaving an input out has to save as many cells as a split" {
 
   chain = Chain.checked(outings(), [windless]) else panic("the wind doesn't matter")
   expect chain.check_savings(50) and not chain.check_savings(51)
-}
-
-test "a category and its values are renamed in both tables" {
-  var chain = chained_outings()
-  chain.name_category("weather", "outlook")
-  chain.name_value("outlook", "dry", "noon")  // Another column has this value too.
-  chain.name_value("outlook", "noon", "fine")
-  expect chain.tables[0] == table_of(["sky outlook", "sun fine", "rain wet", "snow wet"])
-  expect heading(chain.tables[1]) == "outlook, time -> plan"
-  expect chain.tables[1].inputs[0].values.keys() == ["fine", "wet"]
-  expect chain.tables[1].rows.key_at(1) == ["fine", "noon"]
-}
-
-test "a name that is in use is refused, even by an input that no table reads" {
-  var chain = chained_outings()
-  name = each("sky", "wind", "time", "plan")
-  expect chain.name_category("weather", name) fails :taken(name)
-  expect chain.name_value("weather", "dry", "wet") fails :taken("wet")
-  expect chain == chained_outings()
-}
-
-test "only a category can be named" {
-  var chain = chained_outings()
-  name = each("sky", "plan", "season")
-  expect chain.name_category(name, "other") fails :no_category(name)
-  expect chain.name_value(name, "walk", "other") fails :no_category(name)
-  expect chain.name_value("weather", "damp", "other") fails :no_label("weather", "damp")
-}
-
-test "a refusal's message names what was wrong" {
-  expect "{NameError.no_category("sky")}" == `there is no category called "sky"`
-  expect "{NameError.no_label("weather", "damp")}" == `the category "weather" has no value "damp"`
-  expect "{NameError.taken("wet")}" == `the name "wet" is already in use`
-  expect "{NameError.empty}" == "a name can't be empty"
-  expect "{NameError.padded("low ")}" == `the name "low " begins or ends with white space`
-  expect "{NameError.reserved("Exceptions")}"
-    == `a category can't be called "Exceptions", since that's another sheet's title`
-  expect "{TableError.unknown_value("wind", "gael")}" == `the column "wind" has no value "gael"`
-}
-
-test "keeping a name is allowed" {
-  var chain = chained_outings()
-  chain.name_category("weather", "weather")
-  chain.name_value("weather", "dry", "dry")
-  expect chain == chained_outings()
 }
 
 test "the report marks each row that answers an unspecified case" {
@@ -204,15 +160,6 @@ test "an exception doesn't mark the row that it would reach" {
 
 test "an exception adds nothing to what a split saves" {
   expect chained_odd_outings().savings() == [3]
-}
-
-test "naming leaves the exceptions as they are" {
-  var chain = chained_odd_outings()
-  chain.name_category("weather", "outlook")
-  chain.name_value("outlook", "wet", "fog")  // An exception has this value too.
-  expect chain.exceptions == chained_odd_outings().exceptions
-  expect chain.answer(["fog", "calm", "dawn"]) == :specified("sleep")
-  expect chain.answer(["fog", "calm", "noon"]) == :unanswered
 }
 
 test "a program can learn what each exception overrides, and which inputs only they read" {

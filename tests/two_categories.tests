@@ -2,7 +2,7 @@
 
 import ../tablesplit { split }
 import ./helpers/model { count_cells, read_off }
-import ./helpers/recipes { Recipe, Trit, recipe_cases, specified_cases, table_from }
+import ./helpers/recipes { Recipe, Trit, specified_cases, table_from }
 
 test "specified cases keep their outcomes, and every other answer is inferred" (
   recipe: Recipe,
@@ -61,30 +61,6 @@ test "a split is undone if later ones leave it saving nothing" {
     changes: [],
     keep_every: 0,
   })
-}
-
-// These collide with each other, and with the original's columns and values.
-const new_names: List<Text> = ["category 1", "category 2", "#1", "#2", "a", "outcome", "0", "risk"]
-
-type Pick = Int where 0 <= it < 2
-type Name = Int where 0 <= it < 8
-type Naming = category(Pick, Name) | value(Pick, Pick, Name)
-
-test "naming never changes an answer" (recipe: Recipe, namings: [Naming; 12]) {
-  before = split(table_from(specified_cases(recipe)))
-  var chain = copy before
-  for naming in namings {
-    match naming {
-      :category(from, to) => chain.name_category(new_names[from], new_names[to]) catch _ {}
-      :value(at, from, to) => chain.name_value(
-        new_names[at],
-        new_names[2 + from],
-        new_names[to],
-      ) catch _ {}
-    }
-  }
-
-  for values in recipe_cases() { expect chain.answer(values) == before.answer(values) }
 }
 
 test "a row is marked exactly when an inferred answer comes from it" (recipe: Recipe) {

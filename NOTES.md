@@ -19,7 +19,6 @@
 
 ## Other rules
 Reading a table:
-- `*` and `-` are ordinary values, and no row can say "any value".
 - Values are compared byte for byte, so two that only look the same are two values.
 - White space, in CSV and in naming, is any Unicode white space. An invisible character that isn't
   white space, such as U+200B, is neither trimmed nor refused.

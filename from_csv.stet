@@ -50,6 +50,8 @@ pub fn read_csv(text: Str, separator: csv.Separator) -> Table fails CsvError {
   spec var done = 1
   loop {
     invariant not reader.is_exact() and 1 <= done <= all.size and unread_rows(reader) == all[done..]
+
+    // Adding a row leaves the columns as the header named them.
     invariant has_named_columns(decisions, all[0])
 
     // This is the claim, for the rows that have been read.
